@@ -27,6 +27,12 @@ pub fn History.new(exports: [Export]) -> History {
   History { exports: exports.sorted_by(export => (export.sequence, export.exported_at)) }
 }
 
+pub fn History.newest(self) -> read Export {
+  require not @exports.is_empty()
+
+  @exports[@exports.size - 1]
+}
+
 pub fn History.drop_newest(edit self) {
   require not @exports.is_empty()
 
