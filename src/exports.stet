@@ -8,6 +8,7 @@ pub data Export {
   exported_at: Moment,
   sequence: Sequence,         // It contains all of its own system's changes up to this one.
   read: Map<Text, Sequence>,  // How far it had read from each other system.
+  files: Map<Text, Text>,     // Each file's path in the export, and its SHA-256 in lower-case hex.
 }
 
 pub spec fn is_newer(a: Export, b: Export) -> Bool {

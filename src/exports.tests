@@ -1,5 +1,5 @@
 fn made(name: Str, sequence: Sequence, second: Int) -> Export {
-  Export { name, exported_at: Moment.from_seconds(second), sequence, read: Map() }
+  Export { name, exported_at: Moment.from_seconds(second), sequence, read: Map(), files: Map() }
 }
 
 test "exports are ordered by sequence number, then by time, then as given" {

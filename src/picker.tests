@@ -1,5 +1,11 @@
 fn made(sequence: Sequence, read: List<(Text, Sequence)> = []) -> Export {
-  Export { name: "{sequence}", exported_at: Moment.epoch(), sequence, read: Map.of_pairs(read) }
+  Export {
+    name: "{sequence}",
+    exported_at: Moment.epoch(),
+    sequence,
+    read: Map.of_pairs(read),
+    files: Map(),
+  }
 }
 
 fn pick_from(systems: [(Text, List<Export>)]) -> Pick {
