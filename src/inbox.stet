@@ -1,0 +1,68 @@
+// Finds the exports that have been received. Each is a folder SYSTEM/EXPORT with a manifest.
+import io
+import ./exports { Export, History }
+import ./manifest
+import ./picker { Histories }
+
+pub data Inbox {
+  histories: Histories,
+  arriving: List<Text>,  // The export folders that have no manifest yet.
+}
+
+pub type Problem =
+  | no_systems(folder: Text)
+  | bad_manifest(path: Text, manifest.Invalid)
+  | reversal(later: Text, earlier: Text)
+
+pub Problem is Shown {
+  fn text(self) -> LogLine {
+    match self {
+      :no_systems(folder) => "{folder} has no system folders"
+      :bad_manifest(path, cause) => "{path}: {cause}"
+      :reversal(later, earlier) =>
+        "{later} was exported after {earlier}, but has a lower sequence number"
+    }
+  }
+}
+
+pub fn scan(folder: io.Folder) -> Inbox {
+  var inbox = Inbox { histories: Map(), arriving: [] }
+  for system in subfolders(folder) {
+    var received = List<Export>()
+    for name in subfolders(folder.subfolder(system)) {
+      match read_export(folder, system, name) {
+        some(export) => received.push(export)
+        none => inbox.arriving.push("{system}/{name}")
+      }
+    }
+
+    history = History(received)
+    if history.find_reversal() is some(at) {
+      fail Problem.reversal(
+        later: "{system}/{history.exports[at - 1].name}",
+        earlier: "{system}/{history.exports[at].name}",
+      )
+    }
+
+    inbox.histories[system] = history
+  }
+
+  if inbox.histories.is_empty() { fail Problem.no_systems(folder.name) }
+  inbox
+}
+
+// A link is an error, because to skip one could leave out a whole system without a word.
+fn subfolders(parent: io.Folder) -> List<Text> {
+  entries = parent.list().filter(entry => not entry.name.starts_with("."))
+  if entries.first_where(entry => entry.stat.kind is :link) is some(link) {
+    fail parent.error(link.name, :link)
+  }
+
+  entries.filter(entry => entry.stat.kind is :folder).map(entry => entry.name)
+}
+
+fn read_export(folder: io.Folder, system: Str, name: Str) -> Export? {
+  path = "{system}/{name}/{manifest.file_name}"
+  source = folder.read(path) catch io.Error { reason: :missing, .. } { return none }
+  manifest.parse(name, source) catch e { fail Problem.bad_manifest(folder.name_of(path), e) }
+}

@@ -1,0 +1,49 @@
+import file_details
+import system { FakeDisk }
+import ./fixtures { Files, export_files }
+
+with Fs, Disk, FileInfo, FileControl = FakeDisk.new()
+
+fn receive(files: Files) {
+  for (path, text) in files { Fs.write_file(path, text) }
+}
+
+fn scan_inbox() -> Inbox { scan(io.Folder.open_to_read("in")) }
+
+test "exports are found and ordered by number, not by name" {
+  receive(export_files("人事", 9) + export_files("人事", 10) + export_files("branch", 1))
+  histories = scan_inbox().histories
+  expect histories.keys() == ["branch", "人事"]
+  expect histories["人事"].exports.map(export => export.sequence) == [9, 10]
+}
+
+test "loose files and hidden folders are ignored, and an export without a manifest is arriving" {
+  receive([("in/README", ""), ("in/.trash/1/a", ""), ("in/branch/log", ""), ("in/branch/2/a", "")])
+  inbox = scan_inbox()
+  expect inbox.histories.keys() == ["branch"]
+  expect inbox.histories["branch"].exports.is_empty()
+  expect inbox.arriving == ["branch/2"]
+}
+
+test "a folder with no systems is refused" {
+  receive([("in/README", "")])
+  expect scan_inbox() fails Problem.no_systems("in")
+}
+
+test "a bad manifest is refused" {
+  receive(export_files("branch", 2) + [("in/branch/1/manifest.json", "")])
+  expect scan_inbox() fails Problem.bad_manifest("in/branch/1/manifest.json", _)
+}
+
+test "numbering that started again is refused" {
+  restarted =
+    export_files("branch", 1).map(((path, text)) => (path, text.replace("2027-", "2999-")))
+  receive(export_files("branch", 900) + restarted)
+  expect scan_inbox() fails Problem.reversal("branch/1", "branch/900")
+}
+
+test "a linked system isn't left out silently" {
+  receive(export_files("branch", 1))
+  file_details.make_symlink("branch", "in/staffing")
+  expect scan_inbox() fails io.Error { path: "in/staffing", reason: :link, .. }
+}
