@@ -1,0 +1,45 @@
+// Words the picker's choice for a person.
+import printf
+import unicode
+import zone { Zone }
+import ./picker { ExportSet, Pick, StepBack }
+
+pub fn describe(picked: Pick, arriving: [Text], local: Zone) -> Text {
+  conclusion = match picked.outcome {
+    :chosen(set) => "Chosen set:\n{tabulate(set, local)}"
+    :ran_out(system) if picked.steps.is_empty() => line("No export from {system} has arrived.")
+    :ran_out(system) => line("There is no older export from {system}.")
+  }
+
+  section("Still arriving (no manifest yet):", arriving)
+    + section("Steps back:", picked.steps.map(explain))
+    + conclusion
+}
+
+fn explain(step: StepBack) -> Text {
+  shortfall = match step.available {
+    some(theirs) => "{step.partner}/{theirs.name} ends at {theirs.sequence}"
+    none => "there are no exports from {step.partner}"
+  }
+
+  "{step.system}/{step.rejected.name} had read {step.partner} up to {step.needed}, but {shortfall}."
+}
+
+pub fn tabulate(set: ExportSet, local: Zone) -> Text {
+  var rows: List<List<Text>> = [["SYSTEM", "EXPORT", "SEQUENCE", "EXPORTED AT"]]
+  for system, export in set {
+    exported_at = local.format("%Y-%m-%d %H:%M %z", export.exported_at)
+    rows.push([system, export.name, "{export.sequence}", exported_at])
+  }
+
+  formatted = unicode.format_table(rows, [:left, :left, :right])
+  formatted.lines().map(row => line("  {row}")).join("")
+}
+
+fn section(heading: Str, items: [Text]) -> Text {
+  if items.is_empty() { return "" }
+  line(heading) + items.map(item => line("  {item}")).join("") + "\n"
+}
+
+// Names come from other systems, so they may hold anything.
+fn line(text: Str) -> Text { "{printf.replace_control_chars(text)}\n" }
