@@ -80,3 +80,57 @@ test "mistakes are reported" with scenarios {
     expect run_command("preview").exit_code == 2
   })
 }
+
+// A model of the spec's words, which tries every combination of three systems' exports.
+const system_names: List<Text> = ["branch", "documents", "staffing"]
+
+type Progress = Int where 0 <= it <= 3
+
+// One system's exports, numbered from 1. Each says how far it had read from the next two systems.
+type Feed = List<(Progress, Progress)> where 1 <= it.size <= 4
+
+fn agree(feeds: [Feed], sequences: [Int]) -> Bool {
+  [0, 1, 2].all(at => {
+    (next, after_next) = feeds[at][sequences[at] - 1]
+    next <= sequences[(at + 1) % 3] and after_next <= sequences[(at + 2) % 3]
+  })
+}
+
+// Each system's newest export that's in any consistent set, or zeros if there's no such set.
+fn newest_that_can_belong(feeds: [Feed]) -> List<Int> {
+  var newest: List<Int> = [0, 0, 0]
+  for a in 1..=feeds[0].size {
+    for b in 1..=feeds[1].size {
+      for c in 1..=feeds[2].size {
+        if agree(feeds, [a, b, c]) {
+          newest = [max(newest[0], a), max(newest[1], b), max(newest[2], c)]
+        }
+      }
+    }
+  }
+
+  newest
+}
+
+test "the preview matches a search of every combination" (feeds: [Feed; 3]) with scenarios {
+  var files: Files = []
+  for at, feed in feeds {
+    for index, (next, after_next) in feed {
+      files += export_files(system_names[at], index + 1, [
+        (system_names[(at + 1) % 3], next),
+        (system_names[(at + 2) % 3], after_next),
+      ])
+    }
+  }
+
+  expected = newest_that_can_belong(feeds)
+  with_tool(files, () => {
+    previewed = run_command("preview in")
+    if previewed.stdout.cut_text("EXPORTED AT\n").1 is some(rows) {
+      expect rows.lines().filter_map(row => (try row.words().get(2)).to_int()) == expected
+      expect previewed.exit_code == 0
+    } else {
+      expect expected == [0, 0, 0] and previewed.exit_code == 1
+    }
+  })
+}
