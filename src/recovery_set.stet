@@ -1,0 +1,131 @@
+// One recovery set in the standby folder. It has a copy of each export in exports/SYSTEM/EXPORT,
+// and a list of them in set.json, so that one that goes missing is noticed.
+import codec
+import file_details
+import io
+import json { Json }
+import sha256 { Sha256 }
+import ./exports { Export }
+import ./manifest
+import ./picker { ExportSet }
+
+const contents_file = "set.json"
+
+data Contents { systems: Map<Text, Member> }
+data Member { export: Text, manifest_sha256: Text }
+
+Contents is Json { is_saved = true }
+
+pub type Damage = wrong_checksum(path: Text) | malformed(path: Text) | other_exports(path: Text)
+
+pub Damage is Shown {
+  fn text(self) -> LogLine {
+    match self {
+      :wrong_checksum(path) => "{path} doesn't match its checksum"
+      :malformed(path) => "{path} is damaged"
+      :other_exports(path) => "{path} doesn't match the exports"
+    }
+  }
+}
+
+fn contents_of(set: ExportSet) -> Contents {
+  var systems = Map<Text, Member>()
+  for system, export in set {
+    systems[system] = Member {
+      export: export.name,
+      manifest_sha256: export.files[manifest.file_name],
+    }
+  }
+
+  Contents { systems }
+}
+
+fn path_of_copy(system: Str, export_name: Str, file: Str) -> Text {
+  "exports/{system}/{export_name}/{file}"
+}
+
+// Fills the empty folder `target`. Everything in it is on the disk when this returns.
+pub fn copy_into(target: io.Folder, inbox: io.Folder, set: ExportSet) {
+  for system, export in set {
+    for file, _ in export.files {
+      copy_file(
+        inbox.open("{system}/{export.name}/{file}"),
+        target,
+        path_of_copy(system, export.name, file),
+      )
+    }
+  }
+
+  target.save(contents_file, "{json.pretty(json.encode(contents_of(set)))}\n", durable: false)
+  target.sync_tree()
+}
+
+fn copy_file(original: io.File, target: io.Folder, path: Str) {
+  target.make_folders(path.cut_last('/').0, durable: false)
+
+  // As with cp, a private file stays private.
+  mode = file_details.metadata_of(original).mode & 0o777
+  duplicate = target.create_new(path, replacing: none, mode: mode)
+  original.read_with(chunk => duplicate.add(chunk))
+  duplicate.close()
+}
+
+// Fails unless the folder holds every file of these exports, each with the checksum that its
+// system gave it. So this finds damage from before the copy as well as from after.
+pub fn verify(folder: io.Folder, set: ExportSet) {
+  claim if succeeds {
+    every system, export in set {
+      every file, checksum in export.files {
+        any checksum_of(where_from, path) returned found {
+          where_from.name == folder.name
+            and path == path_of_copy(system, export.name, file)
+            and found == checksum
+        }
+      }
+    }
+  }
+
+  claim never uses files except [files.read]
+
+  if read_contents(folder) != contents_of(set) {
+    fail Damage.other_exports(folder.name_of(contents_file))
+  }
+
+  for system, export in set {
+    for file, checksum in export.files {
+      path = path_of_copy(system, export.name, file)
+      if checksum_of(folder, path) != checksum { fail Damage.wrong_checksum(folder.name_of(path)) }
+    }
+  }
+}
+
+fn checksum_of(folder: io.Folder, path: Str) -> Text {
+  var hash = Sha256()
+  folder.open(path).read_with(chunk => hash.add(chunk))
+  codec.hex(hash.digest())
+}
+
+fn read_contents(folder: io.Folder) -> Contents {
+  json.decode<Contents>(folder.read(contents_file)) catch json.Error(_) {
+    fail Damage.malformed(folder.name_of(contents_file))
+  }
+}
+
+// Returns the exports that a set was made from. This reads their manifests, but not their data.
+pub fn load(folder: io.Folder) -> ExportSet {
+  contents = read_contents(folder)
+  var set = Map<Text, Export>()
+  for system, member in contents.systems {
+    path = path_of_copy(system, member.export, manifest.file_name)
+    source = folder.read(path)
+    if codec.hex(sha256.sha256(source)) != member.manifest_sha256 {
+      fail Damage.wrong_checksum(folder.name_of(path))
+    }
+
+    set[system] = manifest.parse(member.export, source) catch manifest.Invalid(_) {
+      fail Damage.malformed(folder.name_of(path))
+    }
+  }
+
+  set
+}

@@ -1,0 +1,63 @@
+import system { FakeDisk }
+import ./fixtures { export_files }
+
+with Fs, Disk, FileInfo, FileControl = FakeDisk.new()
+
+fn receive_two() -> ExportSet {
+  for (path, text) in export_files("branch", 1) + export_files("staffing", 1) {
+    Fs.write_file(path, text)
+  }
+
+  Map.of(
+    io.list_names("in"),
+    name => (name, manifest.parse("1", io.read("in/{name}/1/manifest.json"))),
+  )
+}
+
+fn copy_out(set: ExportSet) -> io.Folder {
+  target = io.Folder.open_or_create("out")
+  copy_into(target, io.Folder.open_to_read("in"), set)
+  target
+}
+
+test "a copied set verifies, and loads as it was" {
+  set = receive_two()
+  folder = copy_out(set)
+  verify(folder, set)
+  expect load(folder) == set
+  expect io.read_text("out/exports/staffing/1/data/rows.csv") == "staffing up to 1"
+}
+
+test "any file that's changed or missing is found" {
+  set = receive_two()
+  folder = copy_out(set)
+  path = "exports/{each("branch", "staffing")}/1/{each("data/rows.csv", "manifest.json")}"
+  folder.save(path, folder.read_text(path) + " ")
+  expect verify(folder, set) fails Damage.wrong_checksum(_)
+  folder.remove(path)
+  expect verify(folder, set) fails io.Error { reason: :missing, .. }
+}
+
+test "a set that has more exports than were asked for doesn't verify" {
+  set = receive_two()
+  expect verify(
+    copy_out(set),
+    set.filter((name, _) => name == "branch"),
+  ) fails Damage.other_exports(_)
+}
+
+test "a set with a damaged manifest or list doesn't load" {
+  folder = copy_out(receive_two())
+  folder.save("exports/branch/1/manifest.json", io.read("in/staffing/1/manifest.json"))
+  expect load(folder) fails Damage.wrong_checksum("out/exports/branch/1/manifest.json")
+  folder.save("set.json", "")
+  expect load(folder) fails Damage.malformed("out/set.json")
+}
+
+test "a copy has the permissions of its original" {
+  set = receive_two()
+  mode = each(0o400, 0o640, 0o644)
+  file_details.chmod("in/branch/1/data/rows.csv", mode)
+  duplicate = copy_out(set).open("exports/branch/1/data/rows.csv")
+  expect file_details.metadata_of(duplicate).mode == mode
+}
