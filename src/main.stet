@@ -6,17 +6,27 @@ import zone { Zone }
 import ./inbox
 import ./picker { ExportSet }
 import ./preview
+import ./standby
 
 // Chooses the newest exports that agree with each other, as a recovery set for a standby site.
 type Command =
-  | preview(exports: cli.File)  // show the set that would be staged, and each step back
+  | preview(exports: cli.File)              // show the set that would be staged, and each step back
+  | stage(exports: cli.File, StageOptions)  // show it, copy it, verify it and make it active
+
+data StageOptions {
+  to: cli.File,  // the standby folder, which has to exist
+}
 
 Command is cli.Cli
+StageOptions is cli.Cli { to as "--to STANDBY" }
 
-type NoConsistentSet {}
+table Refusal       | message: LogLine {
+  no_consistent_set | "the exports have no consistent set"
+  nested_folders    | "the exports folder and the standby folder can't be inside one another"
+}
 
-NoConsistentSet is Shown {
-  fn text(self) -> LogLine { "the exports have no consistent set" }
+Refusal is Shown {
+  fn text(self) -> LogLine { @message }
 }
 
 // Times are printed with their offset, so UTC is still right if the zone is unknown.
@@ -28,13 +38,37 @@ fn choose_and_preview(exports: io.Folder) -> ExportSet {
   received = inbox.scan(exports)
   picked = picker.pick(received.histories)
   io.write_stdout(preview.describe(picked, received.arriving, local_zone()))
-  :chosen(set) = picked.outcome else fail NoConsistentSet {}
+  :chosen(set) = picked.outcome else fail Refusal.no_consistent_set
   set
+}
+
+fn stage(exports_path: Path, options: StageOptions) {
+  standby_path = options.to.path()
+  if io.is_within(standby_path, exports_path) or io.is_within(exports_path, standby_path) {
+    fail Refusal.nested_folders
+  }
+
+  // It isn't created, since a missing folder may mean that the standby site isn't mounted.
+  site = io.Folder.open_to_edit(standby_path)
+
+  // This comes first, so that a run that has waited doesn't stage a stale choice.
+  _lock = site.lock()
+
+  exports = io.Folder.open_to_read(exports_path)
+  staged = standby.stage(site, exports, choose_and_preview(exports))
+  how = if staged.was_copied {
+    "was copied and verified"
+  } else {
+    "already holds this set, was verified"
+  }
+
+  io.write_stdout("\n{staged.name} {how}, and is active.\n")
 }
 
 fn run(command: Command) {
   match command {
     :preview(exports) => _ = choose_and_preview(io.Folder.open_to_read(exports.path()))
+    :stage(exports, options) => stage(exports.path(), options)
   }
 }
 

@@ -1,5 +1,7 @@
 // These tests run the real main on a simulated machine.
-import server/scenarios { CommandResult, run_command, write_file }
+import server/scenarios {
+  CommandResult, main_host, read_file, remove_file, run_command, write_file,
+}
 import ./fixtures { Files, export_files }
 
 fn receive(files: Files) {
@@ -131,6 +133,91 @@ test "the preview matches a search of every combination" (feeds: [Feed; 3]) with
       expect previewed.exit_code == 0
     } else {
       expect expected == [0, 0, 0] and previewed.exit_code == 1
+    }
+  })
+}
+
+const stage_command = "stage in --to site"
+
+// The morning's set is active, and a branch export has since come in that lets all three advance.
+fn with_update_due(scene: fn()) {
+  with_tool(morning() + [("site/notes.txt", "")], () => {
+    expect run_command(stage_command) == CommandResult {
+      stdout: "{morning_preview}\nset-000001 was copied and verified, and is active.\n",
+    }
+
+    receive(export_files("branch", 9))
+    scene()
+  })
+}
+
+fn files_in(folder: Str) -> Map<Text, List<u8>> {
+  main_host().edit_disk(disk => disk.files.filter((path, _) => path.starts_with("{folder}/")))
+}
+
+test "a new set goes beside the previous one, and the exports are untouched" with scenarios {
+  with_update_due(() => {
+    (exports, previous) = (files_in("in"), files_in("site/set-000001"))
+    expect previous.size == 7 and read_file("site/ACTIVE") == "set-000001\n"
+
+    expect run_command(stage_command).exit_code == 0
+    expect read_file("site/ACTIVE") == "set-000002\n"
+    expect read_file("site/set-000002/exports/documents/120/data/rows.csv") == "documents up to 120"
+    expect files_in("in") == exports and files_in("site/set-000001") == previous
+  })
+}
+
+test "the same set is copied again only if its copy is damaged" with scenarios {
+  with_update_due(() => {
+    expect run_command(stage_command).exit_code == 0
+    before = files_in("site")
+    expect run_command(stage_command).stdout
+      .ends_with("set-000002 already holds this set, was verified, and is active.\n")
+    expect files_in("site") == before
+
+    write_file("site/set-000002/exports/branch/9/data/rows.csv", "branch up to 8")
+    expect run_command(stage_command).stderr.starts_with("standby: not reusing set-000002: ")
+    expect read_file("site/ACTIVE") == "set-000003\n"
+  })
+}
+
+type Mishap = damaged_export | missing_file | full_disk | no_consistent_set
+
+test "a run that fails leaves the standby folder as it was" with scenarios {
+  with_update_due(() => {
+    before = files_in("site")
+    message = match each(Mishap.all) {
+      :damaged_export => {
+        write_file("in/staffing/47/data/rows.csv", "staffing up to 4")
+        "staffing/47/data/rows.csv\" doesn't match its checksum"
+      }
+      :missing_file => {
+        remove_file("in/staffing/47/data/rows.csv")
+        "\"in/staffing/47/data/rows.csv\": no such file or folder"
+      }
+      :full_disk => {
+        main_host().edit_disk(disk => { disk.free_bytes = 300 })
+        "the disk is full"
+      }
+      :no_consistent_set => {
+        receive(export_files("loans", 1, [("branch", 10)]))
+        "no consistent set"
+      }
+    }
+
+    staged = run_command(stage_command)
+    expect staged.exit_code == 1
+    expect staged.stderr.contains(message)
+    expect files_in("site") == before
+  })
+}
+
+test "the standby folder has to exist, apart from the exports" with scenarios {
+  with_tool(morning(), () => {
+    expect run_command(stage_command).stderr == "standby: \"site\": no such file or folder\n"
+    expect run_command("stage in --to {each("in", "in/branch", ".")}") == CommandResult {
+      exit_code: 1,
+      stderr: "standby: the exports folder and the standby folder can't be inside one another\n",
     }
   })
 }

@@ -1,0 +1,93 @@
+// The standby folder. It has numbered recovery sets, which never change once they have their
+// number, and a file that names the active one.
+import io
+import ./picker { ExportSet, is_consistent }
+import ./recovery_set
+
+const active_file = "ACTIVE"
+const draft = ".unfinished-set"
+const set_prefix = "set-"
+
+pub data Staged { name: Text, was_copied: Bool }
+
+// Makes these exports the active set. The caller has to hold the standby folder's lock.
+pub fn stage(standby: io.Folder, inbox: io.Folder, set: ExportSet) -> Staged {
+  proved require is_consistent(set)
+
+  // The active set only changes to one that was found or made, and so verified, for these exports.
+  claim before activate(_, name) {
+    is_intact_copy(_, name, set) returned true or add_set(_, _, set, name) returned _
+  }
+
+  standby.remove_tree(draft)  // A run that was killed leaves one.
+
+  // The latest set may be from a run that stopped just short of activating it.
+  latest = latest_number(standby)
+  is_there = latest > 0 and is_intact_copy(standby, set_name(latest), set)
+  name = set_name(if is_there { latest } else { latest + 1 })
+  if not is_there { add_set(standby, inbox, set, name) }
+  activate(standby, name)
+  Staged { name, was_copied: not is_there }
+}
+
+fn set_name(number: Int) -> Text { "{set_prefix}{number.zero_pad(6)}" }
+
+fn set_number(name: Str) -> Size? {
+  number = try Size.of(try (try name.strip_prefix(set_prefix)).to_int())
+  if set_name(number) == name { number } else { none }
+}
+
+// Returns 0 if there are no sets.
+fn latest_number(standby: io.Folder) -> Size {
+  standby.list_names().filter_map(name => set_number(name)).max() else 0
+}
+
+fn is_intact_copy(standby: io.Folder, name: Str, set: ExportSet) -> Bool {
+  claim if result { verify(_, name, set) returned _ }
+
+  verify(standby, name, set) catch e {
+    if e is not recovery_set.Damage(:other_exports(_)) {
+      Log.line("standby: not reusing {name}: {e}")
+    }
+
+    return false
+  }
+
+  true
+}
+
+fn add_set(standby: io.Folder, inbox: io.Folder, set: ExportSet, name: Str) {
+  // The draft gets its number only after it has been copied and then verified.
+  claim before verify(_, _, _) { recovery_set.copy_into(_, _, set) returned _ }
+  claim before io.Folder.rename_new(_, from, _, _, _) { verify(_, from, set) returned _ }
+  claim if succeeds { io.Folder.rename_new(_, draft, name, _, _) returned _ }
+
+  {
+    standby.make_folders(draft, durable: false)
+    recovery_set.copy_into(standby.subfolder(draft), inbox, set)
+    verify(standby, draft, set)
+  } catch e {
+    discard_draft(standby)
+    fail e
+  }
+
+  standby.rename_new(draft, name)
+}
+
+// Frees the space after a failure. That failure is the one to report, so this only logs its own.
+fn discard_draft(standby: io.Folder) {
+  standby.remove_tree(draft) catch e {
+    Log.line("standby: the unfinished copy is still there: {e}")
+  }
+}
+
+pub fn verify(standby: io.Folder, name: Str, set: ExportSet) {
+  claim if succeeds { recovery_set.verify(_, set) returned _ }
+
+  recovery_set.verify(standby.subfolder(name), set)
+}
+
+fn activate(standby: io.Folder, name: Str) {
+  standby.sync()  // The run that named this set may have been killed before the name was on disk.
+  standby.save(active_file, "{name}\n")
+}
