@@ -12,6 +12,7 @@ import ./standby
 type Command =
   | preview(exports: cli.File)              // show the set that would be staged, and each step back
   | stage(exports: cli.File, StageOptions)  // show it, copy it, verify it and make it active
+  | verify(standby: cli.File)               // show the active set, and check each of its files
 
 data StageOptions {
   to: cli.File,  // the standby folder, which has to exist
@@ -23,6 +24,7 @@ StageOptions is cli.Cli { to as "--to STANDBY" }
 table Refusal       | message: LogLine {
   no_consistent_set | "the exports have no consistent set"
   nested_folders    | "the exports folder and the standby folder can't be inside one another"
+  no_active_set     | "the standby folder has no active set"
 }
 
 Refusal is Shown {
@@ -65,10 +67,20 @@ fn stage(exports_path: Path, options: StageOptions) {
   io.write_stdout("\n{staged.name} {how}, and is active.\n")
 }
 
+// This needs no lock, since a set never changes and the active one's name is replaced in one step.
+fn verify(standby_path: Path) {
+  site = io.Folder.open_to_read(standby_path)
+  active = standby.load_active(site) else fail Refusal.no_active_set
+  io.write_stdout("Active set:\n{preview.tabulate(active.set, local_zone())}")
+  standby.verify(site, active.name, active.set)
+  io.write_stdout("\n{active.name} is intact.\n")
+}
+
 fn run(command: Command) {
   match command {
     :preview(exports) => _ = choose_and_preview(io.Folder.open_to_read(exports.path()))
     :stage(exports, options) => stage(exports.path(), options)
+    :verify(site) => verify(site.path())
   }
 }
 

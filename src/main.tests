@@ -221,3 +221,28 @@ test "the standby folder has to exist, apart from the exports" with scenarios {
     }
   })
 }
+
+test "verify shows the active set, and finds damage to it" with scenarios {
+  with_update_due(() => {
+    rows = morning_preview.cut_text("Chosen set:\n").1 else panic("the preview has a set")
+    expect run_command("verify site")
+      == CommandResult { stdout: "Active set:\n{rows}\nset-000001 is intact.\n" }
+
+    path = "site/" + each(
+      "ACTIVE",
+      "set-000001/set.json",
+      "set-000001/exports/branch/7/manifest.json",
+      "set-000001/exports/staffing/40/data/rows.csv",
+    )
+    write_file(path, "")
+    verified = run_command("verify site")
+    expect verified.exit_code == 1 and verified.stderr.contains(path)
+  })
+}
+
+test "verify fails if nothing has been staged" with scenarios {
+  with_tool([("site/notes.txt", "")], () => {
+    expect run_command("verify site")
+      == CommandResult { exit_code: 1, stderr: "standby: the standby folder has no active set\n" }
+  })
+}

@@ -8,6 +8,7 @@ const active_file = "ACTIVE"
 const draft = ".unfinished-set"
 const set_prefix = "set-"
 
+pub data Active { name: Text, set: ExportSet }
 pub data Staged { name: Text, was_copied: Bool }
 
 // Makes these exports the active set. The caller has to hold the standby folder's lock.
@@ -85,6 +86,17 @@ pub fn verify(standby: io.Folder, name: Str, set: ExportSet) {
   claim if succeeds { recovery_set.verify(_, set) returned _ }
 
   recovery_set.verify(standby.subfolder(name), set)
+}
+
+// Returns none if no set has been staged yet.
+pub fn load_active(standby: io.Folder) -> Active? {
+  text = standby.read_text(active_file) catch io.Error { reason: :missing, .. } { return none }
+  name = text.trim()
+  if set_number(name) is none {
+    fail recovery_set.Damage.malformed(standby.name_of(active_file))
+  }
+
+  Active { name, set: recovery_set.load(standby.subfolder(name)) }
 }
 
 fn activate(standby: io.Folder, name: Str) {

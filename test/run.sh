@@ -36,5 +36,11 @@ expect_exit 0 env TZ=JST-9 "$PROGRAM" preview in
 expect_text out 'documents/120 had read 人事 up to 45, but 人事/40 ends at 40.'
 expect_text out '  人事       40            40  2027-01-07 09:00 +0900'
 
+mkdir site
+expect_exit 0 "$PROGRAM" stage in --to site
+diff -r in/documents/110 "site/$(cat site/ACTIVE)/exports/documents/110"
+expect_exit 0 "$PROGRAM" verify site
+expect_text out 'set-000001 is intact.'
+
 expect_exit 0 "$PROGRAM" --help
 expect_text out usage
