@@ -1,6 +1,8 @@
 // These tests run the real main on a simulated machine.
+import sim
 import server/scenarios {
-  CommandResult, main_host, read_file, remove_file, run_command, write_file,
+  CommandResult, check_all_or_nothing, check_concurrent, main_host, read_file, remove_file,
+  run_command, write_file,
 }
 import ./fixtures { Files, export_files }
 
@@ -244,5 +246,49 @@ test "verify fails if nothing has been staged" with scenarios {
   with_tool([("site/notes.txt", "")], () => {
     expect run_command("verify site")
       == CommandResult { exit_code: 1, stderr: "standby: the standby folder has no active set\n" }
+  })
+}
+
+test "whatever fails, the active set is whole, and is the previous one or the new one"
+    with scenarios {
+  set_time_limit(300s)
+  with_update_due(() => check_all_or_nothing(stage_command, reads: ["verify site"]))
+}
+
+test "whatever fails in the first run, there's a whole set or none" with scenarios {
+  set_time_limit(300s)
+  with_tool(export_files("branch", 1) + [("site/notes.txt", "")], () => {
+    check_all_or_nothing(stage_command, reads: ["verify site"])
+  })
+}
+
+test "two commands at once act as if one ran after the other" with scenarios {
+  set_time_limit(300s)
+  (first, second) = each(
+    (stage_command, stage_command),
+    (stage_command, "verify site"),
+    ("verify site", stage_command),
+  )
+  with_update_due(() => check_concurrent(first, second, reads: ["verify site"]))
+}
+
+test "an export that's overwritten during a run doesn't spoil the active set" with scenarios {
+  set_time_limit(300s)
+  last_operation = 200
+  with_tool(export_files("branch", 1) + [("site/notes.txt", "")], () => {
+    expect run_command(stage_command).exit_code == 0
+    receive(export_files("branch", 2))
+
+    (operation, file) = (each(1..=last_operation), each("data/rows.csv", "manifest.json"))
+    (staged, overwrite) = sim.pause_at_file_operation(
+      operation,
+      1m,
+      () => run_command(stage_command),
+      _ => write_file("in/branch/2/{file}", "something else"),
+    )
+    if operation == last_operation { expect overwrite is none }  // So none was left out.
+
+    active = if staged.exit_code == 0 { "set-000002" } else { "set-000001" }
+    expect run_command("verify site").stdout.ends_with("{active} is intact.\n")
   })
 }
