@@ -15,7 +15,8 @@ type Command =
   | verify(standby: cli.File)               // show the active set, and check each of its files
 
 data StageOptions {
-  to: cli.File,  // the standby folder, which has to exist
+  to: cli.File,       // the standby folder, which has to exist
+  allow_older: Bool,  // stage the set even if the active one has newer exports or more systems
 }
 
 Command is cli.Cli
@@ -57,7 +58,7 @@ fn stage(exports_path: Path, options: StageOptions) {
   _lock = site.lock()
 
   exports = io.Folder.open_to_read(exports_path)
-  staged = standby.stage(site, exports, choose_and_preview(exports))
+  staged = standby.stage(site, exports, choose_and_preview(exports), options.allow_older)
   how = if staged.was_copied {
     "was copied and verified"
   } else {

@@ -224,6 +224,32 @@ test "the standby folder has to exist, apart from the exports" with scenarios {
   })
 }
 
+test "an older set, or one that lacks a system, is staged only on request" with scenarios {
+  (remaining, reason) = each(
+    (export_files("branch", 6), "the active set has a newer export from branch"),
+    (export_files("branch", 8), "the active set has documents, but the chosen set doesn't"),
+  )
+  with_update_due(() => {
+    for (path, text) in remaining { write_file("pruned/{path}", text) }
+    refused = run_command("stage pruned/in --to site")
+    expect refused.stderr == "standby: {reason}; pass --allow-older to stage anyway\n"
+    expect refused.exit_code == 1 and read_file("site/ACTIVE") == "set-000001\n"
+
+    expect run_command("stage pruned/in --to site --allow-older").exit_code == 0
+    expect read_file("site/ACTIVE") == "set-000002\n"
+  })
+}
+
+test "an active set that can't be read is replaced only on request" with scenarios {
+  with_update_due(() => {
+    write_file(each("site/ACTIVE", "site/set-000001/set.json"), "")
+    expect run_command(stage_command).stderr
+      .ends_with("is damaged); pass --allow-older to stage anyway\n")
+    expect run_command("{stage_command} --allow-older").exit_code == 0
+    expect run_command("verify site").stdout.ends_with("set-000002 is intact.\n")
+  })
+}
+
 test "verify shows the active set, and finds damage to it" with scenarios {
   with_update_due(() => {
     rows = morning_preview.cut_text("Chosen set:\n").1 else panic("the preview has a set")

@@ -1,6 +1,7 @@
 // The standby folder. It has numbered recovery sets, which never change once they have their
 // number, and a file that names the active one.
 import io
+import ./exports { is_newer }
 import ./picker { ExportSet, is_consistent }
 import ./recovery_set
 
@@ -11,8 +12,22 @@ const set_prefix = "set-"
 pub data Active { name: Text, set: ExportSet }
 pub data Staged { name: Text, was_copied: Bool }
 
+pub type Setback = loses_system(Text) | older_export(system: Text) | cannot_compare(cause: LogLine)
+
+pub Setback is Shown {
+  fn text(self) -> LogLine {
+    reason: LogLine = match self {
+      :loses_system(system) => "the active set has {system}, but the chosen set doesn't"
+      :older_export(system) => "the active set has a newer export from {system}"
+      :cannot_compare(cause) => "the active set can't be read to compare with ({cause})"
+    }
+
+    "{reason}; pass --allow-older to stage anyway"
+  }
+}
+
 // Makes these exports the active set. The caller has to hold the standby folder's lock.
-pub fn stage(standby: io.Folder, inbox: io.Folder, set: ExportSet) -> Staged {
+pub fn stage(standby: io.Folder, inbox: io.Folder, set: ExportSet, allow_older: Bool) -> Staged {
   proved require is_consistent(set)
 
   // The active set only changes to one that was found or made, and so verified, for these exports.
@@ -20,6 +35,9 @@ pub fn stage(standby: io.Folder, inbox: io.Folder, set: ExportSet) -> Staged {
     is_intact_copy(_, name, set) returned true or add_set(_, _, set, name) returned _
   }
 
+  claim before activate(_, _) { allow_older or refuse_setback(_, set) returned _ }
+
+  if not allow_older { refuse_setback(standby, set) }
   standby.remove_tree(draft)  // A run that was killed leaves one.
 
   // The latest set may be from a run that stopped just short of activating it.
@@ -29,6 +47,29 @@ pub fn stage(standby: io.Folder, inbox: io.Folder, set: ExportSet) -> Staged {
   if not is_there { add_set(standby, inbox, set, name) }
   activate(standby, name)
   Staged { name, was_copied: not is_there }
+}
+
+// Exports that were deleted, or a share that isn't mounted, can make the best set a worse one than
+// the standby site already has.
+fn refuse_setback(standby: io.Folder, set: ExportSet) {
+  claim if succeeds {
+    any load_active(_) returned found {
+      if found is some(active) {
+        every system, held in active.set {
+          set.get(system) is some(chosen) and not is_newer(held, chosen)
+        }
+      }
+    }
+  }
+
+  loaded = load_active(standby) catch e { fail Setback.cannot_compare("{e}") }
+  previous = loaded else return
+  for system, held in previous.set {
+    chosen = set.get(system) else fail Setback.loses_system(system)
+    if (chosen.sequence, chosen.exported_at) < (held.sequence, held.exported_at) {
+      fail Setback.older_export(system)
+    }
+  }
 }
 
 fn set_name(number: Int) -> Text { "{set_prefix}{number.zero_pad(6)}" }
