@@ -2,7 +2,7 @@
 import io
 import ./exports { Export, History }
 import ./manifest
-import ./picker { Histories }
+import ./picker { ExportSet, Histories }
 
 pub data Inbox {
   histories: Histories,
@@ -49,6 +49,20 @@ pub fn scan(folder: io.Folder) -> Inbox {
 
   if inbox.histories.is_empty() { fail Problem.no_systems(folder.name) }
   inbox
+}
+
+// Returns the files that are in these exports' folders but not in their manifests.
+pub fn unlisted_files(folder: io.Folder, set: ExportSet) -> List<Text> {
+  var unlisted = List<Text>()
+  for system, export in set {
+    for entry in folder.walk("{system}/{export.name}", _ => true) {
+      if entry.stat.kind is not :folder and not export.files.has(entry.name) {
+        unlisted.push("{system}/{export.name}/{entry.name}")
+      }
+    }
+  }
+
+  unlisted
 }
 
 // A link is an error, because to skip one could leave out a whole system without a word.

@@ -42,6 +42,10 @@ fn choose_and_preview(exports: io.Folder) -> ExportSet {
   picked = picker.pick(received.histories)
   io.write_stdout(preview.describe(picked, received.arriving, local_zone()))
   :chosen(set) = picked.outcome else fail Refusal.no_consistent_set
+  for path in inbox.unlisted_files(exports, set) {
+    Log.line("standby: {path} is left out, because its manifest doesn't list it")
+  }
+
   set
 }
 

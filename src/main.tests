@@ -183,6 +183,16 @@ test "the same set is copied again only if its copy is damaged" with scenarios {
   })
 }
 
+test "a file that its manifest doesn't list is left out, with a warning" with scenarios {
+  with_update_due(() => {
+    write_file("in/branch/9/data/extra.csv", "")
+    staged = run_command(stage_command)
+    expect staged.stderr
+      == "standby: branch/9/data/extra.csv is left out, because its manifest doesn't list it\n"
+    expect staged.exit_code == 0 and files_in("site/set-000002").size == 7
+  })
+}
+
 type Mishap = damaged_export | missing_file | full_disk | no_consistent_set
 
 test "a run that fails leaves the standby folder as it was" with scenarios {
