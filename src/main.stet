@@ -8,6 +8,9 @@ import ./picker { ExportSet }
 import ./preview
 import ./standby
 
+// Only staging writes anything.
+claim never uses files except [files.read, io.Folder.open_to_edit, io.Folder.lock, standby.stage]
+
 // Chooses the newest exports that agree with each other, as a recovery set for a standby site.
 type Command =
   | preview(exports: cli.File)              // show the set that would be staged, and each step back

@@ -37,6 +37,10 @@ pub fn stage(standby: io.Folder, inbox: io.Folder, set: ExportSet, allow_older: 
 
   claim before activate(_, _) { allow_older or refuse_setback(_, set) returned _ }
 
+  // Earlier sets are left alone: nothing but the draft is filled, renamed or removed.
+  claim before io.Folder.remove_tree(_, removed, _) { removed == draft }
+  claim never uses files except [files.read, io.Folder.remove_tree, add_set, activate]
+
   if not allow_older { refuse_setback(standby, set) }
   standby.remove_tree(draft)  // A run that was killed leaves one.
 
@@ -75,7 +79,8 @@ fn refuse_setback(standby: io.Folder, set: ExportSet) {
 fn set_name(number: Int) -> Text { "{set_prefix}{number.zero_pad(6)}" }
 
 fn set_number(name: Str) -> Size? {
-  number = try Size.of(try (try name.strip_prefix(set_prefix)).to_int())
+  digits = try name.strip_prefix(set_prefix)
+  number = try Size.of(try digits.to_int())
   if set_name(number) == name { number } else { none }
 }
 
@@ -101,8 +106,26 @@ fn is_intact_copy(standby: io.Folder, name: Str, set: ExportSet) -> Bool {
 fn add_set(standby: io.Folder, inbox: io.Folder, set: ExportSet, name: Str) {
   // The draft gets its number only after it has been copied and then verified.
   claim before verify(_, _, _) { recovery_set.copy_into(_, _, set) returned _ }
-  claim before io.Folder.rename_new(_, from, _, _, _) { verify(_, from, set) returned _ }
+  claim before io.Folder.rename_new(_, from, _, _, _) {
+    from == draft and verify(_, draft, set) returned _
+  }
+
   claim if succeeds { io.Folder.rename_new(_, draft, name, _, _) returned _ }
+
+  claim before io.Folder.remove_tree(_, removed, _) { removed == draft }
+  claim before recovery_set.copy_into(target, _, _) {
+    any io.Folder.subfolder(_, path) returned opened {
+      path == draft and opened.name == target.name
+    }
+  }
+
+  claim never uses files except [
+    files.read,
+    io.Folder.make_folders,
+    io.Folder.remove_tree,
+    io.Folder.rename_new,
+    recovery_set.copy_into,
+  ]
 
   {
     standby.make_folders(draft, durable: false)
@@ -125,6 +148,11 @@ fn discard_draft(standby: io.Folder) {
 
 pub fn verify(standby: io.Folder, name: Str, set: ExportSet) {
   claim if succeeds { recovery_set.verify(_, set) returned _ }
+  claim before recovery_set.verify(checked, _) {
+    any io.Folder.subfolder(_, path) returned opened {
+      path == name and opened.name == checked.name
+    }
+  }
 
   recovery_set.verify(standby.subfolder(name), set)
 }
