@@ -13,3 +13,16 @@
 4. The previous recovery set stays active until the new one is completely copied and verified, even if the power fails.
 5. The exports and the earlier recovery sets are never changed or removed.
 6. The standby site never loses a system or goes back to older data, unless I ask for that.
+
+## Other rules
+- The newer of two exports has the higher sequence number, then the later time, and then the name that sorts last.
+- Every folder at the top of the exports folder is a system, and the set needs an export from each, so an empty one means that there's no set.
+- Loose files and names that begin with a dot are ignored where systems and exports are looked for. A symbolic link there, or at a listed file, is an error.
+- An export that had read from a system with no folder is stepped past, unless it had read up to 0, which means nothing.
+- A manifest has to list at least one file, and not itself. Its unknown fields are ignored.
+- A file that its manifest doesn't list is left out, with a warning.
+- A copied file keeps its mode, less the umask, but not its owner or times.
+- The exports folder and the standby folder can't be inside one another.
+- A second `stage` to the same folder waits for the first.
+- If the latest set has the chosen exports but its data is damaged, they're copied again as a new set.
+- If ACTIVE, or the active set's list or manifests, can't be read, staging needs `--allow-older`.

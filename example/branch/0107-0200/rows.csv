@@ -1,0 +1,2 @@
+branch,name
+7,Sendai

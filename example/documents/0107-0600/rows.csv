@@ -1,0 +1,2 @@
+document,author
+110,40

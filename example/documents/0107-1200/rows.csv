@@ -1,0 +1,3 @@
+document,author
+110,40
+120,45

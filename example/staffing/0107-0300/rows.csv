@@ -1,0 +1,2 @@
+employee,branch
+40,7
