@@ -12,8 +12,17 @@ pub data Export {
 }
 
 pub spec fn is_newer(a: Export, b: Export) -> Bool {
-  a.sequence > b.sequence or (a.sequence == b.sequence and a.exported_at > b.exported_at)
+  if a.sequence != b.sequence {
+    a.sequence > b.sequence
+  } else if a.exported_at != b.exported_at {
+    a.exported_at > b.exported_at
+  } else {
+    a.name > b.name
+  }
 }
+
+// The newer of two exports has the higher rank.
+pub fn Export.rank(self) -> (Sequence, Moment, Str) { (@sequence, @exported_at, @name[..]) }
 
 // One system's exports, oldest first.
 pub type History { pub readonly exports: List<Export> }
@@ -21,11 +30,10 @@ pub type History { pub readonly exports: List<Export> }
     every earlier in 0..later { not is_newer(@exports[earlier], @exports[later]) }
   }
 
-// Exports that tie stay in the order given.
 pub fn History.new(exports: [Export]) -> History {
   claim is_permutation(result.exports, exports)
 
-  History { exports: exports.sorted_by(export => (export.sequence, export.exported_at)) }
+  History { exports: exports.sorted_by(export => export.rank()) }
 }
 
 pub fn History.newest(self) -> read Export {

@@ -2,8 +2,9 @@ fn made(name: Str, sequence: Sequence, second: Int) -> Export {
   Export { name, exported_at: Moment.from_seconds(second), sequence, read: Map(), files: Map() }
 }
 
-test "exports are ordered by sequence number, then by time, then as given" {
-  history = History([made("a", 10, 5), made("b", 9, 2), made("c", 9, 1), made("d", 10, 5)])
+test "exports are ordered by sequence number, then by time, then by name" {
+  exports: List<Export> = [made("a", 10, 5), made("b", 9, 2), made("c", 9, 1), made("d", 10, 5)]
+  history = History(each(exports, exports.reversed()))
   expect history.exports.map(export => export.name) == ["c", "b", "a", "d"]
   expect history.find_reversal() is none
 }

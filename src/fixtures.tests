@@ -5,19 +5,26 @@ import sha256
 
 pub type Files = List<(Text, Text)>
 
-// An export that's named after its sequence number, and was made that many minutes after
-// 2027-01-07 00:00 UTC. Its one file, data/rows.csv, says which export it is.
+// An export that's named after its sequence number, and was made at that minute.
 pub fn export_files(system: Str, sequence: Int, read: List<(Text, Int)> = []) -> Files {
+  named_export_files(system, "{sequence}", sequence, minute: sequence, read: read)
+}
+
+// Minutes count from 2027-01-07 00:00 UTC. The one file, data/rows.csv, says how far it goes.
+pub fn named_export_files(
+  system: Str,
+  name: Str,
+  sequence: Int,
+  minute: Int,
+  read: List<(Text, Int)> = [],
+) -> Files {
   rows = "{system} up to {sequence}"
   manifest = json.object()
-    .put("exported_at", Moment.from_seconds(1_799_280_000 + 60 * sequence))
+    .put("exported_at", Moment.from_seconds(1_799_280_000 + 60 * minute))
     .put("sequence", sequence)
     .put("read", Map.of_pairs(read))
     .put("files", Map<Text, Text>.of_pairs([("data/rows.csv", codec.hex(sha256.sha256(rows)))]))
     .finish()
 
-  [
-    ("in/{system}/{sequence}/data/rows.csv", rows),
-    ("in/{system}/{sequence}/manifest.json", manifest),
-  ]
+  [("in/{system}/{name}/data/rows.csv", rows), ("in/{system}/{name}/manifest.json", manifest)]
 }

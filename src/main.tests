@@ -4,7 +4,7 @@ import server/scenarios {
   CommandResult, check_all_or_nothing, check_concurrent, main_host, read_file, remove_file,
   run_command, write_file,
 }
-import ./fixtures { Files, export_files }
+import ./fixtures { Files, export_files, named_export_files }
 
 fn receive(files: Files) {
   for (path, text) in files { write_file(path, text) }
@@ -247,6 +247,22 @@ test "an older set, or one that lacks a system, is staged only on request" with 
 
     expect run_command("stage pruned/in --to site --allow-older").exit_code == 0
     expect read_file("site/ACTIVE") == "set-000002\n"
+  })
+}
+
+test "of two exports with the same number and time, the name that sorts last is the newer"
+    with scenarios {
+  (b1, b2) = (named_export_files("branch", "b1", 9, 0), named_export_files("branch", "b2", 9, 0))
+  with_tool(b1 + [("site/notes.txt", "")], () => {
+    expect run_command(stage_command).exit_code == 0
+    receive(b2)
+    expect run_command(stage_command).exit_code == 0
+    expect read_file("site/set-000002/exports/branch/b2/data/rows.csv") == "branch up to 9"
+
+    for (path, _) in b2 { remove_file(path) }
+    refused = run_command(stage_command)
+    expect refused.stderr.starts_with("standby: the active set has a newer export from branch;")
+    expect refused.exit_code == 1 and read_file("site/ACTIVE") == "set-000002\n"
   })
 }
 

@@ -70,9 +70,7 @@ fn refuse_setback(standby: io.Folder, set: ExportSet) {
   previous = loaded else return
   for system, held in previous.set {
     chosen = set.get(system) else fail Setback.loses_system(system)
-    if (chosen.sequence, chosen.exported_at) < (held.sequence, held.exported_at) {
-      fail Setback.older_export(system)
-    }
+    if chosen.rank() < held.rank() { fail Setback.older_export(system) }
   }
 }
 
