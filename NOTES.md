@@ -25,4 +25,5 @@
 - The exports folder and the standby folder can't be inside one another.
 - A second `stage` to the same folder waits for the first.
 - If the latest set has the chosen exports but its data is damaged, they're copied again as a new set.
+- An export that was made before the active set's needs `--allow-older` even if its number is higher, since it may be from before the numbering started again.
 - If ACTIVE, or the active set's list or manifests, can't be read, staging needs `--allow-older`.

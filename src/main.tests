@@ -237,6 +237,10 @@ test "the standby folder has to exist, apart from the exports" with scenarios {
 test "an older set, or one that lacks a system, is staged only on request" with scenarios {
   (remaining, reason) = each(
     (export_files("branch", 6), "the active set has a newer export from branch"),
+    (
+      named_export_files("branch", "900", 900, minute: 6),
+      "the active set has a newer export from branch",
+    ),
     (export_files("branch", 8), "the active set has documents, but the chosen set doesn't"),
   )
   with_update_due(() => {

@@ -1,9 +1,9 @@
 // The standby folder. It has numbered recovery sets, which never change once they have their
 // number, and a file that names the active one.
 import io
-import ./exports { is_newer }
 import ./picker { ExportSet, is_consistent }
 import ./recovery_set
+import ./setback { Setback, keeps_up }
 
 const active_file = "ACTIVE"
 const draft = ".unfinished-set"
@@ -12,13 +12,13 @@ const set_prefix = "set-"
 pub data Active { name: Text, set: ExportSet }
 pub data Staged { name: Text, was_copied: Bool }
 
-pub type Setback = loses_system(Text) | older_export(system: Text) | cannot_compare(cause: LogLine)
+pub type Refusal = setback(Setback) | cannot_compare(cause: LogLine)
 
-pub Setback is Shown {
+pub Refusal is Shown {
   fn text(self) -> LogLine {
     reason: LogLine = match self {
-      :loses_system(system) => "the active set has {system}, but the chosen set doesn't"
-      :older_export(system) => "the active set has a newer export from {system}"
+      :setback(:loses_system(system)) => "the active set has {system}, but the chosen set doesn't"
+      :setback(:older_export(system)) => "the active set has a newer export from {system}"
       :cannot_compare(cause) => "the active set can't be read to compare with ({cause})"
     }
 
@@ -58,20 +58,13 @@ pub fn stage(standby: io.Folder, inbox: io.Folder, set: ExportSet, allow_older: 
 fn refuse_setback(standby: io.Folder, set: ExportSet) {
   claim if succeeds {
     any load_active(_) returned found {
-      if found is some(active) {
-        every system, held in active.set {
-          set.get(system) is some(chosen) and not is_newer(held, chosen)
-        }
-      }
+      if found is some(active) { keeps_up(set, active.set) }
     }
   }
 
-  loaded = load_active(standby) catch e { fail Setback.cannot_compare("{e}") }
+  loaded = load_active(standby) catch e { fail Refusal.cannot_compare("{e}") }
   previous = loaded else return
-  for system, held in previous.set {
-    chosen = set.get(system) else fail Setback.loses_system(system)
-    if chosen.rank() < held.rank() { fail Setback.older_export(system) }
-  }
+  if setback.find(set, previous.set) is some(found) { fail Refusal.setback(found) }
 }
 
 fn set_name(number: Int) -> Text { "{set_prefix}{number.zero_pad(6)}" }
