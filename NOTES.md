@@ -26,4 +26,5 @@
 - A second `stage` to the same folder waits for the first.
 - If the latest set has the chosen exports but its data is damaged, they're copied again as a new set.
 - An export that was made before the active set's needs `--allow-older` even if its number is higher, since it may be from before the numbering started again.
-- If ACTIVE, or the active set's list or manifests, can't be read, staging needs `--allow-older`.
+- If ACTIVE is missing, the chosen set is compared with the latest set, which is the one with the highest number.
+- If ACTIVE is there but can't be read, or the list or manifests of the set to compare with can't be, staging needs `--allow-older`.

@@ -280,6 +280,50 @@ test "an active set that can't be read is replaced only on request" with scenari
   })
 }
 
+test "without ACTIVE, a set that's behind the latest one is staged only on request" with scenarios {
+  (remaining, reason) = each(
+    (export_files("branch", 7), "has a newer export from branch"),
+    (export_files("branch", 9), "has documents, but the chosen set doesn't"),
+  )
+  with_update_due(() => {
+    expect run_command(stage_command).exit_code == 0
+    remove_file("site/ACTIVE")
+    before = files_in("site")
+
+    for (path, text) in remaining { write_file("pruned/{path}", text) }
+    refused = run_command("stage pruned/in --to site")
+    expect refused.stderr
+      == "standby: ACTIVE is missing, and the latest set {reason}; pass --allow-older to stage anyway\n"
+    expect refused.exit_code == 1 and files_in("site") == before
+
+    expect run_command("stage pruned/in --to site --allow-older").exit_code == 0
+    expect read_file("site/ACTIVE") == "set-000003\n"
+  })
+}
+
+test "without ACTIVE, a set that keeps up with the latest one is staged" with scenarios {
+  with_update_due(() => {
+    for how in ["was copied and verified", "already holds this set, was verified"] {
+      remove_file("site/ACTIVE")
+      expect run_command(stage_command).stdout.ends_with("set-000002 {how}, and is active.\n")
+      expect read_file("site/ACTIVE") == "set-000002\n"
+    }
+  })
+}
+
+test "without ACTIVE, a latest set that can't be read is replaced only on request" with scenarios {
+  with_update_due(() => {
+    remove_file("site/ACTIVE")
+    remove_file("site/set-000001/set.json")
+    refused = run_command(stage_command)
+    expect refused.stderr.starts_with(
+      "standby: ACTIVE is missing, and the latest set can't be read"
+    )
+    expect refused.exit_code == 1 and read_file("site/ACTIVE") is none
+    expect run_command("{stage_command} --allow-older").exit_code == 0
+  })
+}
+
 test "verify shows the active set, and finds damage to it" with scenarios {
   with_update_due(() => {
     rows = morning_preview.cut_text("Chosen set:\n").1 else panic("the preview has a set")

@@ -9,17 +9,25 @@ const active_file = "ACTIVE"
 const draft = ".unfinished-set"
 const set_prefix = "set-"
 
-pub data Active { name: Text, set: ExportSet }
+pub data Stored { name: Text, set: ExportSet }
 pub data Staged { name: Text, was_copied: Bool }
 
-pub type Refusal = setback(Setback) | cannot_compare(cause: LogLine)
+// The set that the chosen one is compared with.
+pub table Baseline | title: LogLine {
+  active           | "the active set"
+  latest           | "ACTIVE is missing, and the latest set"
+}
+
+pub type Refusal = setback(Baseline, Setback) | cannot_compare(Baseline, cause: LogLine)
 
 pub Refusal is Shown {
   fn text(self) -> LogLine {
     reason: LogLine = match self {
-      :setback(:loses_system(system)) => "the active set has {system}, but the chosen set doesn't"
-      :setback(:older_export(system)) => "the active set has a newer export from {system}"
-      :cannot_compare(cause) => "the active set can't be read to compare with ({cause})"
+      :setback(baseline, :loses_system(system)) =>
+        "{baseline.title} has {system}, but the chosen set doesn't"
+      :setback(baseline, :older_export(system)) =>
+        "{baseline.title} has a newer export from {system}"
+      :cannot_compare(baseline, cause) => "{baseline.title} can't be read to compare with ({cause})"
     }
 
     "{reason}; pass --allow-older to stage anyway"
@@ -35,7 +43,9 @@ pub fn stage(standby: io.Folder, inbox: io.Folder, set: ExportSet, allow_older: 
     is_intact_copy(_, name, set) returned true or add_set(_, _, set, name) returned _
   }
 
-  claim before activate(_, _) { allow_older or refuse_setback(_, set) returned _ }
+  // A set that's refused doesn't get a number either, or a later run might compare with it.
+  claim before activate(_, _) { allow_older or was_found_to_keep_up(standby, set) }
+  claim before add_set(_, _, _, _) { allow_older or was_found_to_keep_up(standby, set) }
 
   // Earlier sets are left alone: nothing but the draft is filled, renamed or removed.
   claim before io.Folder.remove_tree(_, removed, _) { removed == draft }
@@ -56,15 +66,33 @@ pub fn stage(standby: io.Folder, inbox: io.Folder, set: ExportSet, allow_older: 
 // Exports that were deleted, or a share that isn't mounted, can make the best set a worse one than
 // the standby site already has.
 fn refuse_setback(standby: io.Folder, set: ExportSet) {
-  claim if succeeds {
-    any load_active(_) returned found {
-      if found is some(active) { keeps_up(set, active.set) }
-    }
+  claim if succeeds { was_found_to_keep_up(standby, set) }
+
+  active = load_active(standby) catch e { fail Refusal.cannot_compare(:active, "{e}") }
+
+  // ACTIVE may have been lost, or the first run may have stopped just short of writing it.
+  (baseline, held) = if active is some(stored) {
+    (Baseline.active, stored)
+  } else {
+    latest = load_latest(standby) catch e { fail Refusal.cannot_compare(:latest, "{e}") }
+    (Baseline.latest, latest else return)
   }
 
-  loaded = load_active(standby) catch e { fail Refusal.cannot_compare("{e}") }
-  previous = loaded else return
-  if setback.find(set, previous.set) is some(found) { fail Refusal.setback(found) }
+  if setback.find(set, held.set) is some(found) { fail Refusal.setback(baseline, found) }
+}
+
+// The set keeps up with the active one, or else with the latest, or there's no set at all.
+spec fn was_found_to_keep_up(standby: io.Folder, set: ExportSet) -> Bool {
+  any load_active(folder) returned active {
+    folder.name == standby.name
+      and if active is some(held) {
+        keeps_up(set, held.set)
+      } else {
+        any load_latest(searched) returned latest {
+          searched.name == standby.name and if latest is some(held) { keeps_up(set, held.set) }
+        }
+      }
+  }
 }
 
 fn set_name(number: Int) -> Text { "{set_prefix}{number.zero_pad(6)}" }
@@ -77,6 +105,14 @@ fn set_number(name: Str) -> Size? {
 
 // Returns 0 if there are no sets.
 fn latest_number(standby: io.Folder) -> Size {
+  claim if succeeds {
+    any io.Folder.list_names(folder, path) returned names {
+      folder.name == standby.name
+        and path == ""
+        and every name in names { (set_number(name) else 0) <= result }
+    }
+  }
+
   standby.list_names().filter_map(name => set_number(name)).max() else 0
 }
 
@@ -148,15 +184,35 @@ pub fn verify(standby: io.Folder, name: Str, set: ExportSet) {
   recovery_set.verify(standby.subfolder(name), set)
 }
 
-// Returns none if no set has been staged yet.
-pub fn load_active(standby: io.Folder) -> Active? {
+pub fn load_active(standby: io.Folder) -> Stored? {
+  // No other failure to read ACTIVE is taken to mean that there's no active set.
+  claim if succeeds and result is none {
+    io.Folder.read_text(_, active_file, _) failed io.Error { reason: :missing, .. }
+  }
+
   text = standby.read_text(active_file) catch io.Error { reason: :missing, .. } { return none }
   name = text.trim()
   if set_number(name) is none {
     fail recovery_set.Damage.malformed(standby.name_of(active_file))
   }
 
-  Active { name, set: recovery_set.load(standby.subfolder(name)) }
+  load(standby, name)
+}
+
+fn load_latest(standby: io.Folder) -> Stored? {
+  claim if succeeds {
+    any latest_number(folder) returned number {
+      folder.name == standby.name
+        and if result is some(stored) { stored.name == set_name(number) } else { number == 0 }
+    }
+  }
+
+  number = latest_number(standby)
+  if number == 0 { none } else { load(standby, set_name(number)) }
+}
+
+fn load(standby: io.Folder, name: Str) -> Stored {
+  Stored { name, set: recovery_set.load(standby.subfolder(name)) }
 }
 
 fn activate(standby: io.Folder, name: Str) {
