@@ -324,6 +324,59 @@ test "without ACTIVE, a latest set that can't be read is replaced only on reques
   })
 }
 
+// A model of the standby site. There are few values, so that exports often tie.
+type Small = Int where 1 <= it <= 2
+data Offer { sequence: Small, minute: Small, name: Small }
+data Run { branch: Offer, staffing: Offer?, allow_older: Bool, loses_active_first: Bool }
+type Runs = List<Run> where it.size <= 6
+
+fn Run.files(self) -> Files {
+  [("branch", some(@branch)), ("staffing", @staffing)].flat_map(((system, offered)) => {
+    offer = offered else return Files()
+    named_export_files(system, "{offer.name}", offer.sequence, offer.minute)
+  })
+}
+
+fn goes_back(held: Offer?, offered: Offer?) -> Bool {
+  before = held else return false
+  now = offered else return true
+  now.sequence < before.sequence
+    or now.minute < before.minute
+    or (now.sequence == before.sequence and now.minute == before.minute and now.name < before.name)
+}
+
+test "over many runs, the site goes back only on request, and keeps every set" (runs: Runs)
+    with scenarios {
+  with_tool([("site/notes.txt", "")], () => {
+    var held: Run? = none
+    for at, run in runs {
+      if run.loses_active_first and read_file("site/ACTIVE") is not none {
+        remove_file("site/ACTIVE")
+      }
+
+      for (path, text) in run.files() { write_file("{at}/{path}", text) }
+      before = files_in("site")
+
+      staged =
+        run_command("stage {at}/in --to site" + if run.allow_older { " --allow-older" } else { "" })
+      after = files_in("site")
+      is_setback = goes_back(held?.branch, run.branch) or goes_back(held?.staffing, run.staffing)
+      if is_setback and not run.allow_older {
+        expect staged.exit_code == 1 and after == before
+        continue
+      }
+
+      expect staged.exit_code == 0
+      expect before.all((path, bytes) => path == "site/ACTIVE" or after.get(path) == bytes)
+      active = read_file("site/ACTIVE") else panic("a set was staged")
+      copies = "site/{active.trim()}/exports"
+      expect files_in(copies)
+        == Map.of(run.files(), ((path, text)) => (copies + path.trim_prefix("in"), copy text.bytes))
+      held = run
+    }
+  })
+}
+
 test "verify shows the active set, and finds damage to it" with scenarios {
   with_update_due(() => {
     rows = morning_preview.cut_text("Chosen set:\n").1 else panic("the preview has a set")
@@ -370,6 +423,16 @@ test "two commands at once act as if one ran after the other" with scenarios {
     ("verify site", stage_command),
   )
   with_update_due(() => check_concurrent(first, second, reads: ["verify site"]))
+}
+
+test "a run with older exports can't overtake one with newer ones" with scenarios {
+  set_time_limit(300s)
+  stage_older = "stage older/in --to site"
+  (first, second) = each((stage_older, stage_command), (stage_command, stage_older))
+  with_tool(export_files("branch", 2) + [("site/notes.txt", "")], () => {
+    for (path, text) in export_files("branch", 1) { write_file("older/{path}", text) }
+    check_concurrent(first, second, reads: ["verify site"])
+  })
 }
 
 test "an export that's overwritten during a run doesn't spoil the active set" with scenarios {
