@@ -58,6 +58,43 @@ pub spec fn is_on_record(step: StepBack, histories: Histories) -> Bool {
   }
 }
 
+// Each of a system's steps passes over its newest export that's left.
+pub spec fn count_left(history: History, steps: [StepBack], system: Text) -> Int {
+  history.exports.size - steps.count(step => step.system == system)
+}
+
+pub spec fn newest_left(histories: Histories, steps: [StepBack], system: Text) -> Export? {
+  history = try histories.get(system)
+  history.exports.get(count_left(history, steps, system) - 1)
+}
+
+pub spec fn is_label_of(shown: Label, export: Export) -> Bool {
+  shown.name == export.name and shown.sequence == export.sequence
+}
+
+// Both halves of a step's reason are true of the exports that the earlier steps have left. Unlike
+// is_justified, this says as much when there's no consistent set.
+pub spec fn follows(step: StepBack, earlier: [StepBack], histories: Histories) -> Bool {
+  newest_left(histories, earlier, step.system) is some(ours)
+    and is_label_of(step.rejected, ours)
+    and ours.read.get(step.partner) == step.needed
+    and if step.available is some(shown) {
+      newest_left(histories, earlier, step.partner) is some(theirs)
+        and is_label_of(shown, theirs)
+        and theirs.sequence < step.needed
+    } else {
+      not histories.has(step.partner) and step.needed > 0
+    }
+}
+
+pub spec fn is_forced(step: StepBack, earlier: [StepBack], histories: Histories) -> Bool {
+  if histories.get(step.partner) is some(history) {
+    every export in history.exports {
+      export.sequence < step.needed or has_step(earlier, step.partner, export)
+    }
+  }
+}
+
 // Starts from each system's newest export, and rejects any that has read further than its partner's
 // goes. The partner can only get older from there, so a rejected export is in no consistent set,
 // and the order of the steps doesn't affect the answer.
@@ -83,6 +120,21 @@ pub fn pick(histories: Histories) -> Pick {
   }
 
   claim every step in result.steps { is_justified(step, histories) }
+  claim every at, step in result.steps { follows(step, result.steps[..at], histories) }
+
+  // No step blames a partner that still has an export which goes far enough.
+  claim every at, step in result.steps { is_forced(step, result.steps[..at], histories) }
+
+  // The steps lead to the chosen set, or leave nothing of the system that's said to have run out.
+  claim match result.outcome {
+    :chosen(set) => every system, export in set {
+      newest_left(histories, result.steps, system) == export
+    }
+    :ran_out(system) => histories.get(system) is some(history)
+      and count_left(history, result.steps, system) == 0
+      and every export in history.exports { has_step(result.steps, system, export) }
+  }
+
   claim terminates
 
   var remaining = copy histories, steps = List<StepBack>()
@@ -99,13 +151,31 @@ pub fn pick(histories: Histories) -> Pick {
     }
 
     invariant every step in steps { is_justified(step, histories) }
+    invariant is_left_by(remaining, steps, histories)
+    invariant every at, step in steps { follows(step, steps[..at], histories) }
+    invariant every at, step in steps { is_forced(step, steps[..at], histories) }
     decreases remaining.values().sum(history => history.exports.size)
 
     if find_empty(remaining) is some(system) { return Pick { steps, outcome: :ran_out(system) } }
     step = next_step(remaining)
       else return Pick { steps, outcome: :chosen(newest_of_each(remaining)) }
+    proof dropping_loses_no_set(remaining, step.system, step.partner)
     remaining[step.system].drop_newest()
     steps.push(step)
+  }
+}
+
+// An export that has read further than its partner's newest goes is in no consistent set.
+proof fn dropping_loses_no_set(histories: Histories, system: Text, partner: Text) {
+  require histories.has(system) and none_is_empty(histories)
+  require histories[system].newest().read.get(partner) is some(needed)
+    and needed > most_contained(histories, partner)
+  claim every other: ExportSet {
+    if is_possible(other, histories) {
+      exports = histories[system].exports
+      contained(other, partner) <= most_contained(histories, partner)
+        and exports[..exports.size - 1].has(other[system])
+    }
   }
 }
 
@@ -113,6 +183,14 @@ spec fn is_part_of(remaining: Histories, histories: Histories) -> Bool {
   (every system, _ in histories { remaining.has(system) }) and every system, history in remaining {
     histories.get(system) is some(whole)
       and every export in history.exports { whole.exports.has(export) }
+  }
+}
+
+spec fn is_left_by(remaining: Histories, steps: [StepBack], histories: Histories) -> Bool {
+  every system, whole in histories {
+    remaining.get(system) is some(history)
+      and history.exports.size == count_left(whole, steps, system)
+      and every at, export in history.exports { identical(export, whole.exports[at]) }
   }
 }
 
@@ -148,9 +226,14 @@ fn next_step(histories: Histories) -> StepBack? {
   proved require none_is_empty(histories)
   claim if result is some(step) {
     histories.get(step.system) is some(history)
-      and history.newest().name == step.rejected.name
+      and is_label_of(step.rejected, history.newest())
       and history.newest().read.get(step.partner) == step.needed
       and step.needed > most_contained(histories, step.partner)
+      and if step.available is some(shown) {
+        histories.get(step.partner) is some(theirs) and is_label_of(shown, theirs.newest())
+      } else {
+        not histories.has(step.partner)
+      }
   } else {
     every _, history in histories {
       every partner, needed in history.newest().read {
