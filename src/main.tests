@@ -116,6 +116,37 @@ fn newest_that_can_belong(feeds: [Feed]) -> List<Int> {
   newest
 }
 
+// Every reason that it would be true to give, when each system has this many exports left, and the
+// position of the system that it's about.
+fn true_reasons(feeds: [Feed], left: [Int]) -> Map<Text, Int> {
+  var reasons = Map<Text, Int>()
+  if left.has(0) { return reasons }
+  for at, feed in feeds {
+    (next, after_next) = feed[left[at] - 1]
+    for (other, needed) in [((at + 1) % 3, next), ((at + 2) % 3, after_next)] {
+      (partner, most) = (system_names[other], left[other])
+      claimed = "{system_names[at]}/{left[at]} had read {partner} up to {needed}"
+      if needed > most {
+        reasons["  {claimed}, but {partner}/{most} ends at {most}."] = at
+      }
+    }
+  }
+
+  reasons
+}
+
+// Follows the printed steps, and returns how many exports of each system they leave.
+fn follow_steps(feeds: [Feed], previewed: Str) -> List<Int> {
+  var left: List<Int> = feeds.map(feed => feed.size)
+  steps = previewed.strip_prefix("Steps back:\n") else return left
+  for step in steps.cut_text("\n\n").0.lines() {
+    at = true_reasons(feeds, left).get(step) else panic("this reason isn't true: {step}")
+    left[at] -= 1
+  }
+
+  left
+}
+
 test "the preview matches a search of every combination" (feeds: [Feed; 3]) with scenarios {
   var files: Files = []
   for at, feed in feeds {
@@ -130,11 +161,14 @@ test "the preview matches a search of every combination" (feeds: [Feed; 3]) with
   expected = newest_that_can_belong(feeds)
   with_tool(files, () => {
     previewed = run_command("preview in")
+    left = follow_steps(feeds, previewed.stdout)
     if previewed.stdout.cut_text("EXPORTED AT\n").1 is some(rows) {
       expect rows.lines().filter_map(row => (try row.words().get(2)).to_int()) == expected
-      expect previewed.exit_code == 0
+      expect previewed.exit_code == 0 and left == expected
     } else {
       expect expected == [0, 0, 0] and previewed.exit_code == 1
+      ran_out = left.find(0) else panic("no system ran out")
+      expect previewed.stdout.ends_with("There is no older export from {system_names[ran_out]}.\n")
     }
   })
 }
