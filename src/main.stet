@@ -4,12 +4,41 @@ import io
 import system
 import zone { Zone }
 import ./inbox
-import ./picker { ExportSet }
+import ./picker { ExportSet, Histories, Pick }
 import ./preview
 import ./standby
 
 // Only staging writes anything.
 claim never uses files except [files.read, io.Folder.open_to_edit, io.Folder.lock, standby.stage]
+
+// What's staged is the one choice that was made, from the exports that were found, and then shown.
+claim before standby.stage(_, source, set, _) {
+  picker.pick.calls.size == 1 and any picker.pick(histories) returned picked {
+    picked.outcome is :chosen(chosen)
+      and identical(chosen, set)
+      and was_found_in(source, histories)
+      and was_shown(picked)
+  }
+}
+
+spec fn was_found_in(source: io.Folder, histories: Histories) -> Bool {
+  any inbox.scan(scanned) returned received {
+    scanned.name == source.name and identical(received.histories, histories)
+  }
+}
+
+spec fn was_shown(picked: Pick) -> Bool {
+  any preview.describe(described, _, _) returned text {
+    identical(described, picked) and io.write_stdout(text.bytes) returned _
+  }
+}
+
+// Only the stage command stages, and it allows an older set only if its command line does.
+claim before standby.stage(_, _, _, allow_older) {
+  any cli.read<Command>(_) returned command {
+    command is :stage(_, options) and options.allow_older == allow_older
+  }
+}
 
 // Chooses the newest exports that agree with each other, as a recovery set for a standby site.
 type Command =
@@ -53,6 +82,26 @@ fn choose_and_preview(exports: io.Folder) -> ExportSet {
 }
 
 fn stage(exports_path: Path, options: StageOptions) {
+  // Writing to the standby folder can't touch the exports.
+  claim before io.Folder.open_to_edit(edited) {
+    edited == options.to.path()
+      and io.is_within(edited, exports_path) returned false
+      and io.is_within(exports_path, edited) returned false
+  }
+
+  claim before io.Folder.open_to_read(opened) { opened == exports_path }
+  claim before inbox.scan(_) { io.Folder.lock returned _ }
+  claim before standby.stage(target, source, _, _) {
+    (any io.Folder.open_to_edit(_) returned opened { opened.name == target.name })
+      and (any io.Folder.open_to_read(_) returned opened { opened.name == source.name })
+      and any io.Folder.lock(locked, _, shared) returned _ {
+        locked.name == target.name and not shared
+      }
+  }
+
+  // It only succeeds if the set was staged.
+  claim if succeeds { standby.stage returned _ }
+
   standby_path = options.to.path()
   if io.is_within(standby_path, exports_path) or io.is_within(exports_path, standby_path) {
     fail Refusal.nested_folders

@@ -5,6 +5,8 @@ import zone { Zone }
 import ./picker { ExportSet, Pick, StepBack }
 
 pub fn describe(picked: Pick, arriving: [Text], local: Zone) -> Text {
+  claim if picked.outcome is :chosen(set) { result.ends_with(tabulate(set, local)) }
+
   conclusion = match picked.outcome {
     :chosen(set) => "Chosen set:\n{tabulate(set, local)}"
     :ran_out(system) if picked.steps.is_empty() => line("No export from {system} has arrived.")
