@@ -46,6 +46,21 @@ fn path_of_copy(system: Str, export_name: Str, file: Str) -> Text {
 
 // Fills the empty folder `target`. Everything in it is on the disk when this returns.
 pub fn copy_into(target: io.Folder, inbox: io.Folder, set: ExportSet) {
+  claim if succeeds {
+    any io.Folder.sync_tree(folder, path) returned _ { folder.name == target.name and path == "" }
+  }
+
+  // Nothing is written outside `target`, or once syncing has begun.
+  claim before copy_file(_, folder, _) {
+    folder.name == target.name and io.Folder.sync_tree never called
+  }
+
+  claim before io.Folder.save(folder, _, _, _, _) {
+    folder.name == target.name and io.Folder.sync_tree never called
+  }
+
+  claim never uses files except [files.read, copy_file, io.Folder.save, io.Folder.sync_tree]
+
   for system, export in set {
     for file, _ in export.files {
       copy_file(
@@ -61,6 +76,23 @@ pub fn copy_into(target: io.Folder, inbox: io.Folder, set: ExportSet) {
 }
 
 fn copy_file(original: io.File, target: io.Folder, path: Str) {
+  // It only writes to a file that it has just created in `target`.
+  claim before io.Folder.make_folders(folder, _, _, _) { folder.name == target.name }
+  claim before io.File.add(written, _) {
+    any io.Folder.create_new(folder, _, _, _, _) returned created {
+      folder.name == target.name and created.name == written.name
+    }
+  }
+
+  claim before io.Folder.create_new(folder, _, _, _, _) { folder.name == target.name }
+  claim never uses files except [
+    files.read,
+    io.Folder.make_folders,
+    io.Folder.create_new,
+    io.File.add,
+    io.File.close,
+  ]
+
   target.make_folders(path.cut_last('/').0, durable: false)
 
   // As with cp, a private file stays private.

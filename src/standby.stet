@@ -39,16 +39,30 @@ pub fn stage(standby: io.Folder, inbox: io.Folder, set: ExportSet, allow_older: 
   proved require is_consistent(set)
 
   // The active set only changes to one that was found or made, and so verified, for these exports.
-  claim before activate(_, name) {
-    is_intact_copy(_, name, set) returned true or add_set(_, _, set, name) returned _
+  // One that was found has a number, so the run that made it had synced it.
+  claim before activate(folder, name) {
+    folder.name == standby.name
+      and (any latest_number(_) returned number {
+        name == set_name(number) or name == set_name(number + 1)
+      })
+      and (was_verified(standby, name, set) or any add_set(target, _, added, given) returned _ {
+        target.name == standby.name and identical(added, set) and given == name
+      })
   }
+
+  // Activating comes last, and the name that's reported is the one that was made active.
+  claim before add_set(_, _, _, _) { activate never called }
+  claim if succeeds { last activate(_, name) returned _ and name == result.name }
 
   // A set that's refused doesn't get a number either, or a later run might compare with it.
   claim before activate(_, _) { allow_older or was_found_to_keep_up(standby, set) }
   claim before add_set(_, _, _, _) { allow_older or was_found_to_keep_up(standby, set) }
 
   // Earlier sets are left alone: nothing but the draft is filled, renamed or removed.
-  claim before io.Folder.remove_tree(_, removed, _) { removed == draft }
+  claim before io.Folder.remove_tree(folder, removed, _) {
+    folder.name == standby.name and removed == draft
+  }
+
   claim never uses files except [files.read, io.Folder.remove_tree, add_set, activate]
 
   if not allow_older { refuse_setback(standby, set) }
@@ -117,7 +131,7 @@ fn latest_number(standby: io.Folder) -> Size {
 }
 
 fn is_intact_copy(standby: io.Folder, name: Str, set: ExportSet) -> Bool {
-  claim if result { verify(_, name, set) returned _ }
+  claim if result { was_verified(standby, name, set) }
 
   verify(standby, name, set) catch e {
     if e is not recovery_set.Damage(:other_exports(_)) {
@@ -131,20 +145,28 @@ fn is_intact_copy(standby: io.Folder, name: Str, set: ExportSet) -> Bool {
 }
 
 fn add_set(standby: io.Folder, inbox: io.Folder, set: ExportSet, name: Str) {
-  // The draft gets its number only after it has been copied and then verified.
+  // The draft gets its number only after it has been copied and synced, and then verified.
   claim before verify(_, _, _) { recovery_set.copy_into(_, _, set) returned _ }
-  claim before io.Folder.rename_new(_, from, _, _, _) {
-    from == draft and verify(_, draft, set) returned _
+  claim before io.Folder.rename_new(folder, from, to, durable, into) {
+    folder.name == standby.name
+      and from == draft
+      and to == name
+      and durable
+      and into is none
+      and was_synced(standby, draft)
+      and was_verified(standby, draft, set)
+      and io.Folder.remove_tree never called
   }
 
   claim if succeeds { io.Folder.rename_new(_, draft, name, _, _) returned _ }
 
   claim before io.Folder.remove_tree(_, removed, _) { removed == draft }
-  claim before recovery_set.copy_into(target, _, _) {
-    any io.Folder.subfolder(_, path) returned opened {
-      path == draft and opened.name == target.name
-    }
+  claim before io.Folder.make_folders(folder, made, _, _) {
+    made == draft or is_subfolder(folder, standby, draft)
   }
+
+  claim recovery_set.copy_into.calls.size <= 1
+  claim before recovery_set.copy_into(target, _, _) { is_subfolder(target, standby, draft) }
 
   claim never uses files except [
     files.read,
@@ -173,13 +195,27 @@ fn discard_draft(standby: io.Folder) {
   }
 }
 
-pub fn verify(standby: io.Folder, name: Str, set: ExportSet) {
-  claim if succeeds { recovery_set.verify(_, set) returned _ }
-  claim before recovery_set.verify(checked, _) {
-    any io.Folder.subfolder(_, path) returned opened {
-      path == name and opened.name == checked.name
-    }
+spec fn is_subfolder(folder: io.Folder, parent: io.Folder, name: Str) -> Bool {
+  any io.Folder.subfolder(above, path) returned opened {
+    above.name == parent.name and path == name and opened.name == folder.name
   }
+}
+
+spec fn was_synced(standby: io.Folder, name: Str) -> Bool {
+  any io.Folder.sync_tree(folder, path) returned _ {
+    path == "" and is_subfolder(folder, standby, name)
+  }
+}
+
+spec fn was_verified(standby: io.Folder, name: Str, set: ExportSet) -> Bool {
+  any recovery_set.verify(folder, expected) returned _ {
+    identical(expected, set) and is_subfolder(folder, standby, name)
+  }
+}
+
+pub fn verify(standby: io.Folder, name: Str, set: ExportSet) {
+  claim if succeeds { was_verified(standby, name, set) }
+  claim before recovery_set.verify(checked, _) { is_subfolder(checked, standby, name) }
 
   recovery_set.verify(standby.subfolder(name), set)
 }
@@ -216,6 +252,21 @@ fn load(standby: io.Folder, name: Str) -> Stored {
 }
 
 fn activate(standby: io.Folder, name: Str) {
+  // All that it writes is this name, to ACTIVE, in one durable step, once the set's name is on
+  // disk.
+  claim before io.Folder.save(folder, path, contents, _, durable) {
+    folder.name == standby.name
+      and path == active_file
+      and contents == "{name}\n".bytes
+      and durable
+      and any io.Folder.sync(synced, below) returned _ {
+        synced.name == standby.name and below == ""
+      }
+  }
+
+  claim if succeeds { io.Folder.save returned _ }
+  claim never uses files except [io.Folder.sync, io.Folder.save]
+
   standby.sync()  // The run that named this set may have been killed before the name was on disk.
   standby.save(active_file, "{name}\n")
 }
