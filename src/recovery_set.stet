@@ -145,7 +145,12 @@ fn read_contents(folder: io.Folder) -> Contents {
 
 // Returns the exports that a set was made from. This reads their manifests, but not their data.
 pub fn load(folder: io.Folder) -> ExportSet {
+  // An empty set would pass verification, and any other set would keep up with it.
+  claim if succeeds { not result.is_empty() }
+
   contents = read_contents(folder)
+  if contents.systems.is_empty() { fail Damage.malformed(folder.name_of(contents_file)) }
+
   var set = Map<Text, Export>()
   for system, member in contents.systems {
     path = path_of_copy(system, member.export, manifest.file_name)

@@ -50,7 +50,7 @@ test "a set with a damaged manifest or list doesn't load" {
   folder = copy_out(receive_two())
   folder.save("exports/branch/1/manifest.json", io.read("in/staffing/1/manifest.json"))
   expect load(folder) fails Damage.wrong_checksum("out/exports/branch/1/manifest.json")
-  folder.save("set.json", "")
+  folder.save("set.json", each("", `{"systems":{}}`))
   expect load(folder) fails Damage.malformed("out/set.json")
 }
 
