@@ -45,19 +45,26 @@ A bad manifest stops the run, and so does a chosen export whose file is missing 
 
 The folder has to exist already. A set is copied under a hidden name, synced and verified before it gets its number, and only then is ACTIVE replaced. After a failure or a crash, just run `stage` again. If the latest set already holds the chosen exports, it's verified and not copied again.
 
-`stage` refuses a set that lacks one of the active set's systems or has an older export, unless you pass `--allow-older`.
+`stage` refuses a set that lacks one of the active set's systems or has an older export, unless you pass `--allow-older`. If ACTIVE is missing, it compares with the latest set.
 
 ## What's proved, and what's only tested
 Proved, for whatever exports were found:
-- The chosen set has one export from each system, and none relies on a later sequence number than its partner contains. Only a consistent set is staged.
-- If any set is consistent then one is chosen, and no consistent set has a newer export from any system.
-- Every export that's newer than the chosen one has a step back. In each step, the export really had read that far, and no consistent set contains that much of its partner.
+- The chosen set has one export from each system, and none relies on a later sequence number than its partner contains.
+- If any set is consistent then one is chosen, and no consistent set has a newer export from any system. Ties go by time, and then by name.
+- Every export that's newer than the chosen one has a step back. If there's no consistent set, every export of the system that ran out has one.
+- Both halves of each step are true, whether or not there's a consistent set. The export really had read that far. The partner's export that's named is its newest that earlier steps have left, and ends where the step says, which is too soon. A step says that a partner has no exports only if there's no such system.
 
-Proved about the order of staging:
-- A set is made active only after it has passed verification, which takes a matching checksum for every listed file. A new set is verified after it's copied, and before it gets its number.
-- Copying is only pointed at the unfinished set, and nothing else is removed. Only staging writes files.
-- Without `--allow-older`, a set is made active only if it has every system of the active set that was read, and no older export.
+These stop at the lists that the picker takes and returns. Finding the exports, reading their manifests and wording the preview are only tested.
 
-Only tested: finding the exports, reading manifests and the active set, the preview's wording, and copying and hashing the bytes. So are kills, power cuts and disk faults at each file operation, and two commands at once.
+Proved about staging:
+- The set that's staged is the one that was chosen from the exports folder, and its preview was printed first.
+- A new set is copied, synced to disk and verified, in that order, before it gets its number. Verification takes a matching checksum for every listed file.
+- Only a numbered set that this run has verified is made active. Its name is what's written to ACTIVE, in one durable step. A set that's reused isn't synced again, since the run that numbered it did that.
+- Copying only writes in the unfinished set, nothing else is renamed or removed, and the only other file that's written is ACTIVE. Only the `stage` command writes, and only once it has found that neither folder is inside the other.
+- Without `--allow-older` on the command line, a set gets a number or is made active only if it has every system of the active set that was read, and no export that's older, has a lower number or was made earlier. If ACTIVE is missing, the same goes for the latest set. That comparison refuses a set only for one of those reasons.
+
+These stop at the calls of Stet's file library, which has to sync, rename and save as it says. Only tested: copying and hashing the bytes, set.json, reading a stored set back, and that a good set does get staged. So are kills, power cuts and disk faults at each file operation, and two commands at once. The lock is proved to be taken before the exports are read, but holding it to the end is only tested.
+
+Two tests compare the whole program with a plain model. One checks the preview's choice and each of its steps against a search of every combination. The other makes many runs to one standby folder, with ties, older exports and a lost ACTIVE.
 
 Enforced at run time: the program can't write outside the folder that `--to` names. Verification reads through the operating system, which may answer from its cache, so to check the disk itself, run `verify` later at the standby site.
