@@ -40,6 +40,17 @@ claim before standby.stage(_, _, _, allow_older) {
   }
 }
 
+// There's no way around the checks in `stage`, and it gets the command line's folders.
+claim never uses standby.stage except [stage]
+
+claim before stage(exports_path, options) {
+  any cli.read<Command>(_) returned command {
+    command is :stage(exports, given)
+      and exports.path() == exports_path
+      and given.to.path() == options.to.path()
+  }
+}
+
 // Chooses the newest exports that agree with each other, as a recovery set for a standby site.
 type Command =
   | preview(exports: cli.File)              // show the set that would be staged, and each step back
