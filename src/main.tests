@@ -429,6 +429,33 @@ test "verify shows the active set, and finds damage to it" with scenarios {
   })
 }
 
+// Stages the morning's set, and then gives it the set.json of a set that has just the branch
+// export.
+fn with_shortened_list(scene: fn()) {
+  with_update_due(() => {
+    for (path, text) in export_files("branch", 7) { write_file("pruned/{path}", text) }
+    write_file("other/notes.txt", "")
+    expect run_command("stage pruned/in --to other").exit_code == 0
+    shortened = read_file("other/set-000001/set.json") else panic("a set was staged")
+    write_file("site/set-000001/set.json", shortened)
+    scene()
+  })
+}
+
+test "a set whose list has lost a system isn't intact, compared with or reused" with scenarios {
+  with_shortened_list(() => {
+    damage = "\"site/set-000001/set.json\" leaves out documents"
+    expect run_command("verify site")
+      == CommandResult { exit_code: 1, stderr: "standby: {damage}\n" }
+
+    refused = run_command("stage pruned/in --to site")
+    expect refused.exit_code == 1 and refused.stderr.contains(damage)
+
+    expect run_command("stage pruned/in --to site --allow-older").exit_code == 0
+    expect run_command("verify site").stdout.ends_with("set-000002 is intact.\n")
+  })
+}
+
 test "verify fails if nothing has been staged" with scenarios {
   with_tool([("site/notes.txt", "")], () => {
     expect run_command("verify site")

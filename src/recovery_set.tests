@@ -54,6 +54,26 @@ test "a set with a damaged manifest or list doesn't load" {
   expect load(folder) fails Damage.malformed("out/set.json")
 }
 
+test "a set that has lost a system which another relies on doesn't load" {
+  var set = receive_two()
+  for (path, text) in export_files("staffing", 1, [("branch", 1)]) { Fs.write_file(path, text) }
+  set["staffing"] = manifest.parse("1", io.read("in/staffing/1/manifest.json"))
+  folder = copy_out(set)
+  expect load(folder) == set
+
+  folder.remove_tree("exports/branch")
+  folder.save("set.json", json.encode(contents_of(set.filter((name, _) => name != "branch"))))
+  expect load(folder) fails Damage.malformed("out/set.json")
+}
+
+test "loose files and hidden folders in a set aren't taken for systems" {
+  set = receive_two()
+  folder = copy_out(set)
+  Fs.write_file("out/exports/{each("Thumbs.db", ".snapshot/a")}", "")
+  verify(folder, set)
+  expect load(folder) == set
+}
+
 test "a copy has the permissions of its original" {
   set = receive_two()
   mode = each(0o400, 0o640, 0o644)
