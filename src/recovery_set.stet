@@ -7,7 +7,7 @@ import json { Json }
 import sha256 { Sha256 }
 import ./exports { Export }
 import ./manifest
-import ./picker { ExportSet }
+import ./picker { ExportSet, is_consistent }
 
 const contents_file = "set.json"
 
@@ -117,6 +117,7 @@ pub fn verify(folder: io.Folder, set: ExportSet) {
     }
   }
 
+  claim if succeeds { has_each_stored_system(set, folder) }
   claim never uses files except [files.read]
 
   if read_contents(folder) != contents_of(set) {
@@ -127,6 +128,14 @@ pub fn verify(folder: io.Folder, set: ExportSet) {
     for file, checksum in export.files {
       path = path_of_copy(system, export.name, file)
       if checksum_of(folder, path) != checksum { fail Damage.wrong_checksum(folder.name_of(path)) }
+    }
+  }
+}
+
+spec fn has_each_stored_system(set: ExportSet, folder: io.Folder) -> Bool {
+  any io.Folder.list(listed, path) returned entries {
+    listed.name == folder.name and path == "exports" and every entry in entries {
+      if entry.stat.kind is :folder { entry.name.starts_with(".") or set.has(entry.name) }
     }
   }
 }
@@ -147,6 +156,10 @@ fn read_contents(folder: io.Folder) -> Contents {
 pub fn load(folder: io.Folder) -> ExportSet {
   // An empty set would pass verification, and any other set would keep up with it.
   claim if succeeds { not result.is_empty() }
+
+  // Whatever set.json says, no system's copy is overlooked, and none that's relied on is missing.
+  claim if succeeds { has_each_stored_system(result, folder) }
+  claim if succeeds { is_consistent(result) }
 
   contents = read_contents(folder)
   if contents.systems.is_empty() { fail Damage.malformed(folder.name_of(contents_file)) }
