@@ -10,13 +10,18 @@ import ./manifest
 import ./picker { ExportSet, is_consistent }
 
 const contents_file = "set.json"
+const copies_folder = "exports"
 
 data Contents { systems: Map<Text, Member> }
 data Member { export: Text, manifest_sha256: Text }
 
 Contents is Json { is_saved = true }
 
-pub type Damage = wrong_checksum(path: Text) | malformed(path: Text) | other_exports(path: Text)
+pub type Damage =
+  | wrong_checksum(path: Text)
+  | malformed(path: Text)
+  | other_exports(path: Text)
+  | unlisted_system(path: Text, system: Text)
 
 pub Damage is Shown {
   fn text(self) -> LogLine {
@@ -24,11 +29,14 @@ pub Damage is Shown {
       :wrong_checksum(path) => "{path} doesn't match its checksum"
       :malformed(path) => "{path} is damaged"
       :other_exports(path) => "{path} doesn't match the exports"
+      :unlisted_system(path, system) => "{path} leaves out {system}"
     }
   }
 }
 
 fn contents_of(set: ExportSet) -> Contents {
+  claim every system, _ in result.systems { set.has(system) }
+
   var systems = Map<Text, Member>()
   for system, export in set {
     systems[system] = Member {
@@ -41,7 +49,7 @@ fn contents_of(set: ExportSet) -> Contents {
 }
 
 fn path_of_copy(system: Str, export_name: Str, file: Str) -> Text {
-  "exports/{system}/{export_name}/{file}"
+  "{copies_folder}/{system}/{export_name}/{file}"
 }
 
 // Fills the empty folder `target`. Everything in it is on the disk when this returns.
@@ -134,7 +142,7 @@ pub fn verify(folder: io.Folder, set: ExportSet) {
 
 spec fn has_each_stored_system(set: ExportSet, folder: io.Folder) -> Bool {
   any io.Folder.list(listed, path) returned entries {
-    listed.name == folder.name and path == "exports" and every entry in entries {
+    listed.name == folder.name and path == copies_folder and every entry in entries {
       if entry.stat.kind is :folder { entry.name.starts_with(".") or set.has(entry.name) }
     }
   }
@@ -146,10 +154,21 @@ fn checksum_of(folder: io.Folder, path: Str) -> Text {
   codec.hex(hash.digest())
 }
 
+// set.json has no checksum of its own, so it's checked against the systems' folders.
 fn read_contents(folder: io.Folder) -> Contents {
-  json.decode<Contents>(folder.read(contents_file)) catch json.Error(_) {
+  contents = json.decode<Contents>(folder.read(contents_file)) catch json.Error(_) {
     fail Damage.malformed(folder.name_of(contents_file))
   }
+
+  if contents.systems.is_empty() { fail Damage.malformed(folder.name_of(contents_file)) }
+  for entry in folder.list(copies_folder) {
+    is_system = entry.stat.kind is :folder and not entry.name.starts_with(".")
+    if is_system and not contents.systems.has(entry.name) {
+      fail Damage.unlisted_system(folder.name_of(contents_file), entry.name)
+    }
+  }
+
+  contents
 }
 
 // Returns the exports that a set was made from. This reads their manifests, but not their data.
@@ -162,8 +181,6 @@ pub fn load(folder: io.Folder) -> ExportSet {
   claim if succeeds { is_consistent(result) }
 
   contents = read_contents(folder)
-  if contents.systems.is_empty() { fail Damage.malformed(folder.name_of(contents_file)) }
-
   var set = Map<Text, Export>()
   for system, member in contents.systems {
     path = path_of_copy(system, member.export, manifest.file_name)
@@ -174,6 +191,13 @@ pub fn load(folder: io.Folder) -> ExportSet {
 
     set[system] = manifest.parse(member.export, source) catch manifest.Invalid(_) {
       fail Damage.malformed(folder.name_of(path))
+    }
+  }
+
+  // The set was consistent when it was staged, so it has lost a system if it isn't now.
+  for _, export in set {
+    if export.read.any((partner, needed) => needed > (set.get(partner)?.sequence else 0)) {
+      fail Damage.malformed(folder.name_of(contents_file))
     }
   }
 
