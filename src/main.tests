@@ -227,6 +227,17 @@ test "a file that its manifest doesn't list is left out, with a warning" with sc
   })
 }
 
+test "an unlisted folder that can't be read is left out, with a warning" with scenarios {
+  with_update_due(() => {
+    write_file("in/branch/9/scratch/notes.txt", "")
+    main_host().edit_disk(disk => { disk.denied = ["in/branch/9/scratch"] })
+    staged = run_command(stage_command)
+    expect staged.stderr
+      == "standby: couldn't look for unlisted files in branch/9/scratch: access is denied\n"
+    expect staged.exit_code == 0 and files_in("site/set-000002").size == 7
+  })
+}
+
 type Mishap = damaged_export | missing_file | full_disk | no_consistent_set
 
 test "a run that fails leaves the standby folder as it was" with scenarios {
