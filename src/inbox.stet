@@ -53,6 +53,9 @@ pub fn scan(folder: io.Folder) -> Inbox {
 
 // Returns the files that are in these exports' folders but not in their manifests.
 pub fn unlisted_files(folder: io.Folder, set: ExportSet) -> List<Text> {
+  // This is only for a warning, so it never keeps a good set from being staged.
+  claim succeeds
+
   var unlisted = List<Text>()
   for system, export in set {
     for entry in folder.walk("{system}/{export.name}", _ => true) {

@@ -1,4 +1,5 @@
 // These tests run the real main on a simulated machine.
+import file_details
 import sim
 import server/scenarios {
   CommandResult, check_all_or_nothing, check_concurrent, main_host, read_file, remove_file,
@@ -191,6 +192,14 @@ fn files_in(folder: Str) -> Map<Text, List<u8>> {
   main_host().edit_disk(disk => disk.files.filter((path, _) => path.starts_with("{folder}/")))
 }
 
+fn set_mode(path: Str, mode: Int) {
+  main_host().edit_disk(disk => {
+    with Fs, Disk, FileInfo, FileControl = edit disk {
+      file_details.set_metadata(io.Folder.open_to_edit("."), path, mode)
+    }
+  })
+}
+
 test "a new set goes beside the previous one, and the exports are untouched" with scenarios {
   with_update_due(() => {
     (exports, previous) = (files_in("in"), files_in("site/set-000001"))
@@ -230,11 +239,39 @@ test "a file that its manifest doesn't list is left out, with a warning" with sc
 test "an unlisted folder that can't be read is left out, with a warning" with scenarios {
   with_update_due(() => {
     write_file("in/branch/9/scratch/notes.txt", "")
-    main_host().edit_disk(disk => { disk.denied = ["in/branch/9/scratch"] })
+    unsearched = each("branch/9/scratch", "branch/9")
+    if unsearched == "branch/9" {
+      // It can't even be looked at, so the folder that it's in can't be listed.
+      main_host().edit_disk(disk => { disk.denied = ["in/branch/9/scratch"] })
+    } else {
+      set_mode("in/branch/9/scratch", 0)
+    }
+
     staged = run_command(stage_command)
     expect staged.stderr
-      == "standby: couldn't look for unlisted files in branch/9/scratch: access is denied\n"
+      == "standby: couldn't look for unlisted files in {unsearched}: access is denied\n"
     expect staged.exit_code == 0 and files_in("site/set-000002").size == 7
+  })
+}
+
+test "nothing has to be readable but the manifests and the chosen files" with scenarios {
+  unneeded: List<Text> = [
+    "in/notes.txt",
+    "in/.trash/a",
+    "in/branch/log",
+    "in/branch/7/data/rows.csv",
+    "in/branch/9/extra.csv",
+    "in/branch/9/data/scratch/a",
+    "in/branch/10/data/rows.csv",
+  ]
+  folders: List<Text> = [
+    "in/.trash", "in/branch/7/data", "in/branch/9/data/scratch", "in/branch/10/data",
+  ]
+  with_update_due(() => {
+    for path in unneeded { write_file(path, "") }
+    set_mode(each(unneeded + folders), 0)
+    expect run_command(stage_command).exit_code == 0
+    expect read_file("site/set-000002/exports/branch/9/data/rows.csv") == "branch up to 9"
   })
 }
 
