@@ -58,14 +58,28 @@ pub fn unlisted_files(folder: io.Folder, set: ExportSet) -> List<Text> {
 
   var unlisted = List<Text>()
   for system, export in set {
-    for entry in folder.walk("{system}/{export.name}", _ => true) {
+    top = "{system}/{export.name}"
+    entries = folder.walk(
+      top,
+      _ => true,
+      (below, e) => warn_unsearched("{top}/{below}", e),
+    ) catch e {
+      warn_unsearched(top, e)
+      continue
+    }
+
+    for entry in entries {
       if entry.stat.kind is not :folder and not export.files.has(entry.name) {
-        unlisted.push("{system}/{export.name}/{entry.name}")
+        unlisted.push("{top}/{entry.name}")
       }
     }
   }
 
   unlisted
+}
+
+fn warn_unsearched(path: Str, cause: io.Error) {
+  Log.line("standby: couldn't look for unlisted files in {path}: {cause.reason}")
 }
 
 // A link is an error, because to skip one could leave out a whole system without a word.
