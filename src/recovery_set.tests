@@ -81,3 +81,9 @@ test "a copy has the permissions of its original" {
   duplicate = copy_out(set).open("exports/branch/1/data/rows.csv")
   expect file_details.metadata_of(duplicate).mode == mode
 }
+
+test "the copy of a private folder is private" {
+  set = receive_two()
+  file_details.chmod("in/staffing", 0o700)
+  expect file_details.metadata_in(copy_out(set), "exports/staffing")?.mode == 0o700
+}
