@@ -87,3 +87,24 @@ test "the copy of a private folder is private" {
   file_details.chmod("in/staffing", 0o700)
   expect file_details.metadata_in(copy_out(set), "exports/staffing")?.mode == 0o700
 }
+
+type Access = Int where 0 <= it <= 0o77  // What the group and others may do.
+
+test "others have the same access to a copy as to its original, less the umask" (
+  access: [Access; 5],
+) {
+  set = receive_two()
+  paths: List<Text> = ["", "/branch", "/branch/1", "/branch/1/data", "/branch/1/data/rows.csv"]
+  here = io.Folder.open_to_edit(".")
+
+  // The originals are read-only, which mustn't keep their copies from being filled.
+  for at, path in paths {
+    file_details.set_metadata(here, "in{path}", 0o500 | access[at])
+  }
+
+  folder = copy_out(set)
+  for at, path in paths {
+    copied = file_details.metadata_in(folder, "exports{path}") else panic("it was copied")
+    expect (copied.mode & 0o77) == (access[at] & ~Fs.default_umask)
+  }
+}
