@@ -67,7 +67,23 @@ pub fn copy_into(target: io.Folder, inbox: io.Folder, set: ExportSet) {
     folder.name == target.name and io.Folder.sync_tree never called
   }
 
-  claim never uses files except [files.read, copy_file, io.Folder.save, io.Folder.sync_tree]
+  claim before io.Folder.make_folders(folder, _, _, _) {
+    folder.name == target.name and io.Folder.sync_tree never called
+  }
+
+  claim never uses files except [
+    files.read,
+    copy_file,
+    io.Folder.make_folders,
+    io.Folder.save,
+    io.Folder.sync_tree,
+  ]
+
+  make_folder_like(file_details.metadata_of(inbox).mode, target, copies_folder)
+  for path in folders_of(set) {
+    original = file_details.metadata_in(inbox, path) else fail inbox.error(path, :missing)
+    make_folder_like(original.mode, target, "{copies_folder}/{path}")
+  }
 
   for system, export in set {
     for file, _ in export.files {
@@ -83,9 +99,28 @@ pub fn copy_into(target: io.Folder, inbox: io.Folder, set: ExportSet) {
   target.sync_tree()
 }
 
+// Returns the folders that lead to these exports' files, each before those that are inside it.
+fn folders_of(set: ExportSet) -> Set<Text> {
+  var folders = Set<Text>()
+  for system, export in set {
+    for file, _ in export.files {
+      path = "{system}/{export.name}/{file}"
+      for at, byte in path.bytes {
+        if byte == '/' { folders.add(path[..at]) }
+      }
+    }
+  }
+
+  folders
+}
+
+// A private folder stays private too, but its owner has to be able to fill it.
+fn make_folder_like(original_mode: Int, target: io.Folder, path: Str) {
+  target.make_folders(path, mode: (original_mode & 0o77) | 0o700, durable: false)
+}
+
 fn copy_file(original: io.File, target: io.Folder, path: Str) {
   // It only writes to a file that it has just created in `target`.
-  claim before io.Folder.make_folders(folder, _, _, _) { folder.name == target.name }
   claim before io.File.add(written, _) {
     any io.Folder.create_new(folder, _, _, _, _) returned created {
       folder.name == target.name and created.name == written.name
@@ -93,15 +128,7 @@ fn copy_file(original: io.File, target: io.Folder, path: Str) {
   }
 
   claim before io.Folder.create_new(folder, _, _, _, _) { folder.name == target.name }
-  claim never uses files except [
-    files.read,
-    io.Folder.make_folders,
-    io.Folder.create_new,
-    io.File.add,
-    io.File.close,
-  ]
-
-  target.make_folders(path.cut_last('/').0, durable: false)
+  claim never uses files except [files.read, io.Folder.create_new, io.File.add, io.File.close]
 
   // As with cp, a private file stays private.
   mode = file_details.metadata_of(original).mode & 0o777
