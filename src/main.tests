@@ -406,6 +406,16 @@ test "without ACTIVE, a latest set that can't be read is replaced only on reques
   })
 }
 
+test "a stray folder with the last set number doesn't spoil ACTIVE" with scenarios {
+  with_update_due(() => {
+    write_file("site/set-72057594037927936/notes.txt", "")
+    refused = run_command(stage_command)
+    expect run_command("verify site").stdout.ends_with("set-000001 is intact.\n")
+    expect refused.exit_code == 1
+    expect refused.stderr.ends_with("standby: no set can be numbered after set-72057594037927936\n")
+  })
+}
+
 // A model of the standby site. There are few values, so that exports often tie.
 type Small = Int where 1 <= it <= 2
 data Offer { sequence: Small, minute: Small, name: Small }
