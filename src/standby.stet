@@ -109,7 +109,8 @@ spec fn was_found_to_keep_up(standby: io.Folder, set: ExportSet) -> Bool {
   }
 }
 
-fn set_name(number: Int) -> Text { "{set_prefix}{number.zero_pad(6)}" }
+// Only a Size can be read back by set_number.
+fn set_name(number: Size) -> Text { "{set_prefix}{number.zero_pad(6)}" }
 
 fn set_number(name: Str) -> Size? {
   digits = try name.strip_prefix(set_prefix)
