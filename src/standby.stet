@@ -34,6 +34,12 @@ pub Refusal is Shown {
   }
 }
 
+pub type OutOfNumbers { latest: Size }
+
+pub OutOfNumbers is Shown {
+  fn text(self) -> LogLine { "no set can be numbered after {set_name(@latest)}" }
+}
+
 // Makes these exports the active set. The caller has to hold the standby folder's lock.
 pub fn stage(standby: io.Folder, inbox: io.Folder, set: ExportSet, allow_older: Bool) -> Staged {
   proved require is_consistent(set)
@@ -43,7 +49,7 @@ pub fn stage(standby: io.Folder, inbox: io.Folder, set: ExportSet, allow_older: 
   claim before activate(folder, name) {
     folder.name == standby.name
       and (any latest_number(_) returned number {
-        name == set_name(number) or name == set_name(number + 1)
+        name == set_name(number) or (Size.of(number + 1) is some(next) and name == set_name(next))
       })
       and (was_verified(standby, name, set) or any add_set(target, _, added, given) returned _ {
         target.name == standby.name and identical(added, set) and given == name
@@ -71,7 +77,7 @@ pub fn stage(standby: io.Folder, inbox: io.Folder, set: ExportSet, allow_older: 
   // The latest set may be from a run that stopped just short of activating it.
   latest = latest_number(standby)
   is_there = latest > 0 and is_intact_copy(standby, set_name(latest), set)
-  name = set_name(if is_there { latest } else { latest + 1 })
+  name = set_name(if is_there { latest } else { number_after(latest) })
   if not is_there { add_set(standby, inbox, set, name) }
   activate(standby, name)
   Staged { name, was_copied: not is_there }
@@ -117,6 +123,9 @@ fn set_number(name: Str) -> Size? {
   number = try Size.of(try digits.to_int())
   if set_name(number) == name { number } else { none }
 }
+
+// Only a folder that someone else named could use up the numbers.
+fn number_after(latest: Size) -> Size { Size.of(latest + 1) else fail OutOfNumbers { latest } }
 
 // Returns 0 if there are no sets.
 fn latest_number(standby: io.Folder) -> Size {
