@@ -137,6 +137,15 @@ fn stage(exports_path: Path, options: StageOptions) {
 
 // This needs no lock, since a set never changes and the active one's name is replaced in one step.
 fn verify(standby_path: Path) {
+  // It only succeeds if the active set was verified, against its own manifests.
+  claim if succeeds {
+    any standby.load_active(read_from) returned loaded {
+      loaded is some(stored) and any standby.verify(checked, name, set) returned _ {
+        checked.name == read_from.name and name == stored.name and identical(set, stored.set)
+      }
+    }
+  }
+
   site = io.Folder.open_to_read(standby_path)
   active = standby.load_active(site) else fail Refusal.no_active_set
   io.write_stdout("Active set:\n{preview.tabulate(active.set, local_zone())}")

@@ -514,6 +514,17 @@ test "a set whose list has lost a system isn't intact, compared with or reused" 
   })
 }
 
+test "the active set is the one that ACTIVE names, even if there's a later one" with scenarios {
+  with_update_due(() => {
+    expect run_command(stage_command).exit_code == 0
+    write_file("site/ACTIVE", "set-000001\n")
+    expect run_command("verify site").stdout.ends_with("set-000001 is intact.\n")
+
+    write_file("site/set-000001/exports/branch/7/data/rows.csv", "")
+    expect run_command("verify site").exit_code == 1
+  })
+}
+
 test "verify fails if nothing has been staged" with scenarios {
   with_tool([("site/notes.txt", "")], () => {
     expect run_command("verify site")

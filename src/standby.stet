@@ -172,7 +172,7 @@ fn add_set(standby: io.Folder, inbox: io.Folder, set: ExportSet, name: Str) {
 
   claim before io.Folder.remove_tree(_, removed, _) { removed == draft }
   claim before io.Folder.make_folders(folder, made, _, _) {
-    made == draft or is_subfolder(folder, standby, draft)
+    (folder.name == standby.name and made == draft) or is_subfolder(folder, standby, draft)
   }
 
   claim recovery_set.copy_into.calls.size <= 1
@@ -236,6 +236,13 @@ pub fn load_active(standby: io.Folder) -> Stored? {
     io.Folder.read_text(_, active_file, _) failed io.Error { reason: :missing, .. }
   }
 
+  // The active set is the one that ACTIVE names, which needn't be the latest.
+  claim if succeeds and result is some(stored) {
+    was_loaded(standby, stored) and any io.Folder.read_text(folder, path, _) returned contents {
+      folder.name == standby.name and path == active_file and contents.trim() == stored.name
+    }
+  }
+
   text = standby.read_text(active_file) catch io.Error { reason: :missing, .. } { return none }
   name = text.trim()
   if set_number(name) is none {
@@ -253,8 +260,16 @@ fn load_latest(standby: io.Folder) -> Stored? {
     }
   }
 
+  claim if succeeds and result is some(stored) { was_loaded(standby, stored) }
+
   number = latest_number(standby)
   if number == 0 { none } else { load(standby, set_name(number)) }
+}
+
+spec fn was_loaded(standby: io.Folder, stored: Stored) -> Bool {
+  any recovery_set.load(folder) returned set {
+    identical(set, stored.set) and is_subfolder(folder, standby, stored.name)
+  }
 }
 
 fn load(standby: io.Folder, name: Str) -> Stored {
