@@ -2,8 +2,11 @@
 
 ## Open questions
 - **What does an export look like?** The spec gives no format. Here it's a folder with a manifest, as README.md describes, and it's a full export: one with sequence number 120 contains everything up to 120. Incremental exports would need another design.
-- **Should a damaged export be stepped past?** Here it stops the run, so that somebody has it sent again, and the previous set stays active. Stepping past it would hide a broken feed.
-- **Can a system's sequence numbers start again?** Here they can't. If a later export has a lower number, the run stops, since other systems' references to those numbers would be ambiguous.
+- **Should a damaged export be stepped past?** Here it stops the run, so that somebody has it sent again, and the previous set stays active. Stepping past it would hide a broken feed. But a bad manifest stops every run until it's mended or moved away, even in an old export that wouldn't be chosen.
+- **Can a system's sequence numbers start again?** Here they can't. If a later export has a lower number, the run stops, since other systems' references to those numbers would be ambiguous. One export with a wrong, future time does the same: once the next arrives, every run stops until it's moved away, even with `--allow-older`. The alternative is to go by numbers alone, and only warn.
+- **Should `verify` notice files that were added to a set?** Here it checks the listed files, and that set.json leaves out no system's folder. An extra file or export goes unnoticed, and a recovery might read it. To refuse those would also refuse a stray Thumbs.db.
+- **Does a set have to withstand deliberate changes?** Here it doesn't. If a system that no other relies on is removed from both set.json and the set's folders, the rest counts as intact. To notice that would take a list of the required systems, or a checksum that's kept elsewhere.
+- **Who has to read the sets at the standby site?** Here the copies keep their modes, but get the owner and group of any new file of whoever runs `stage`. So only that account can recover from a private export, and what one group could read, that account's group now can. To keep the owners, `stage` would have to run as root.
 - **How long are old sets kept?** Here forever. Somebody has to remove them before the standby disk fills.
 
 ## Rules that must always hold
@@ -16,14 +19,16 @@
 
 ## Other rules
 - The newer of two exports has the higher sequence number, then the later time, and then the name that sorts last.
-- Every folder at the top of the exports folder is a system, and the set needs an export from each, so an empty one means that there's no set.
+- Every folder at the top of the exports folder is a system, and the set needs an export from each, so an empty one, even lost+found, means that there's no set.
 - Loose files and names that begin with a dot are ignored where systems and exports are looked for. A symbolic link there, or at a listed file, is an error.
 - An export that had read from a system with no folder is stepped past, unless it had read up to 0, which means nothing.
 - A manifest has to list at least one file, and not itself. Its unknown fields are ignored.
-- A file that its manifest doesn't list is left out, with a warning.
-- A copied file keeps its mode, less the umask, but not its owner or times.
+- A file that its manifest doesn't list is left out, with a warning. A folder that can't be searched for such files only gets a warning too.
+- A copied file or folder keeps its mode, less the umask, but not its owner, group or times. A set's exports/ takes the exports folder's mode, and a folder's owner always has full access.
 - The exports folder and the standby folder can't be inside one another.
+- `stage` can fail after its set has become active, as when its last line can't be printed. `verify` says which set is active.
 - A second `stage` to the same folder waits for the first.
+- A stored set is damaged if it isn't consistent, or if its set.json leaves out a folder of its exports/ whose name doesn't begin with a dot.
 - If the latest set has the chosen exports but its data is damaged, they're copied again as a new set.
 - An export that was made before the active set's needs `--allow-older` even if its number is higher, since it may be from before the numbering started again.
 - If ACTIVE is missing, the chosen set is compared with the latest set, which is the one with the highest number.

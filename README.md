@@ -35,7 +35,7 @@ Each export is a folder, SYSTEM/EXPORT, that holds its files and a `manifest.jso
 
 This export contains its own system's changes up to number 120, and had read staffing's up to 45. `files` gives the SHA-256 of each file. All four fields are required. Deliver the manifest last: an export without one counts as still arriving, and is passed over.
 
-A bad manifest stops the run, and so does a chosen export whose file is missing or fails its checksum, which only `stage` checks. Have that export sent again, or move it away.
+A bad manifest stops the run, and so does a chosen export whose file is missing or fails its checksum, which is only found when `stage` copies it. Have that export sent again, or move it away.
 
 ## The standby folder
     ACTIVE                              the name of the active set, such as set-000002
@@ -62,8 +62,11 @@ Proved about staging:
 - Only a numbered set that this run has verified is made active. Its name is what's written to ACTIVE, in one durable step. A set that's reused isn't synced again, since the run that numbered it did that.
 - Copying only writes in the unfinished set, nothing else is renamed or removed, and the only other file that's written is ACTIVE. Only the `stage` command writes, and only once it has found that neither folder is inside the other.
 - Without `--allow-older` on the command line, a set gets a number or is made active only if it has every system of the active set that was read, and no export that's older, has a lower number or was made earlier. If ACTIVE is missing, the same goes for the latest set. That comparison refuses a set only for one of those reasons.
+- The active set is read from the folder that ACTIVE names, and the `verify` command succeeds only if it has verified that set.
 
-These stop at the calls of Stet's file library, which has to sync, rename and save as it says. Only tested: copying and hashing the bytes, set.json, reading a stored set back, and that a good set does get staged. So are kills, power cuts and disk faults at each file operation, and two commands at once. The lock is proved to be taken before the exports are read, but holding it to the end is only tested.
+Checked whenever a stored set is read back, with a proof that the checks aren't skipped: it's consistent, and has every system whose folder is in it.
+
+These stop at the calls of Stet's file library, which has to sync, rename and save as it says. Only tested: copying and hashing the bytes, the copies' modes, writing and parsing set.json, parsing a stored set's manifests, and that a good set does get staged. So are kills, power cuts and disk faults at each file operation, and two commands at once. The lock is proved to be taken before the exports are read, but holding it to the end is only tested.
 
 Two tests compare the whole program with a plain model. One checks the preview's choice and each of its steps against a search of every combination. The other makes many runs to one standby folder, with ties, older exports and a lost ACTIVE.
 
