@@ -1,5 +1,7 @@
 // These tests run the real main on a simulated machine.
+import codec
 import file_details
+import sha256
 import sim
 import server/scenarios {
   CommandResult, check_all_or_nothing, check_concurrent, main_host, read_file, remove_file,
@@ -484,6 +486,84 @@ test "verify shows the active set, and finds damage to it" with scenarios {
     write_file(path, "")
     verified = run_command("verify site")
     expect verified.exit_code == 1 and verified.stderr.contains(path)
+  })
+}
+
+// A branch export whose manifest is spelled out, so that a stored set can be written by hand.
+fn branch_export(folder: Str, exported_at: Str, sequence: Int, read: Str = "") -> Files {
+  rows = "branch up to {sequence}\n"
+  manifest = "\{\"exported_at\": \"{exported_at}\", \"sequence\": {sequence}, \"read\": \{{read}}, "
+    + "\"files\": \{\"rows.csv\": \"{codec.hex(sha256.sha256(rows))}\"}}\n"
+  [("{folder}/manifest.json", manifest), ("{folder}/rows.csv", rows)]
+}
+
+fn night_export(top: Str) -> Files {
+  branch_export("{top}/branch/0105-0200", "2025-01-05T02:00:00+00:00", 7)
+}
+
+const night_table = """
+    SYSTEM  EXPORT     SEQUENCE  EXPORTED AT
+    branch  0105-0200         7  2025-01-05 02:00 +0000
+
+  """
+
+const first_copies = "site/set-000001/exports"
+
+// The files, other than the copies, of a site whose only set has one branch export.
+fn site_records(export_name: Str, manifest_sha256: Str) -> Files {
+  member = "\{\"export\": \"{export_name}\", \"manifest_sha256\": \"{manifest_sha256}\"}"
+  [
+    ("site/ACTIVE", "set-000001\n"),
+    ("site/set-000001/set.json", "\{\"systems\": \{\"branch\": {member}}}\n"),
+  ]
+}
+
+fn night_site() -> Files {
+  night_export(first_copies)
+    + site_records("0105-0200", "83393cf34092ac8d0e80bf96086999bccdd6f86393577e1ce45e86fb352af57b")
+}
+
+test "a set with added data isn't intact, and is left alone for a new one" with scenarios {
+  second = "{first_copies}/branch/0105-0400"
+  (rows, loose) = ("{first_copies}/branch/0105-0200/rows2.csv", "{first_copies}/rows.csv")
+  (added, files): (Text, Files) = each(
+    (rows, [(rows, "added\n")]),
+    (loose, [(loose, "added\n")]),
+    (second, branch_export(second, "2025-01-05T04:00:00+00:00", 9, `"staffing": 4`)),
+  )
+  with_tool(night_export("in") + night_site() + files, () => {
+    damage = "\"{added}\" was added to the set"
+    expect run_command("verify site") == CommandResult {
+      exit_code: 1,
+      stdout: "Active set:\n{night_table}",
+      stderr: "standby: {damage}\n",
+    }
+
+    before = files_in("site/set-000001")
+    expect run_command(stage_command) == CommandResult {
+      stdout: "Chosen set:\n{night_table}\nset-000002 was copied and verified, and is active.\n",
+      stderr: "standby: not reusing set-000001: {damage}\n",
+    }
+
+    expect files_in("site/set-000001") == before
+    expect run_command("verify site").stdout.ends_with("set-000002 is intact.\n")
+  })
+}
+
+test "harmless names in a set get no message" with scenarios {
+  with_tool(night_export("in") + night_site(), () => {
+    for path in ["0105-0200/Thumbs.db", "desktop.ini", ".snapshot/rows.csv"] {
+      write_file("{first_copies}/branch/{path}", "x")
+    }
+
+    expect run_command("verify site")
+      == CommandResult { stdout: "Active set:\n{night_table}\nset-000001 is intact.\n" }
+
+    staged = run_command(stage_command)
+    expect staged.stdout.ends_with(
+      "set-000001 already holds this set, was verified, and is active.\n"
+    )
+    expect staged.stderr == ""
   })
 }
 
