@@ -52,6 +52,8 @@ fn path_of_copy(system: Str, export_name: Str, file: Str) -> Text {
   "{copies_folder}/{system}/{export_name}/{file}"
 }
 
+fn path_in(parent: Str, name: Str) -> Text { "{parent}/{name}" }
+
 // Fills the empty folder `target`. Everything in it is on the disk when this returns.
 pub fn copy_into(target: io.Folder, inbox: io.Folder, set: ExportSet) {
   claim if succeeds {
@@ -153,6 +155,7 @@ pub fn verify(folder: io.Folder, set: ExportSet) {
   }
 
   claim if succeeds { has_each_stored_system(set, folder) }
+  claim if succeeds { holds_nothing_else(folder, set) }
   claim never uses files except [files.read]
 
   if read_contents(folder) != contents_of(set) {
@@ -172,6 +175,44 @@ spec fn has_each_stored_system(set: ExportSet, folder: io.Folder) -> Bool {
     listed.name == folder.name and path == copies_folder and every entry in entries {
       if entry.stat.kind is :folder { entry.name.starts_with(".") or set.has(entry.name) }
     }
+  }
+}
+
+// Each folder on the way to a copy was searched, and has only what staging put there or is
+// harmless.
+spec fn holds_nothing_else(folder: io.Folder, set: ExportSet) -> Bool {
+  every parent: Text {
+    if leads_to_copy(parent, set) {
+      any io.Folder.list_names(listed, path) returned names {
+        listed.name == folder.name and path == parent and every name in names {
+          found = path_in(parent, name)
+          is_copy(found, set)
+            or leads_to_copy(found, set)
+            or name.starts_with(".")
+            or ((name == "Thumbs.db" or name == "desktop.ini") and was_file(folder, found))
+        }
+      }
+    }
+  }
+}
+
+spec fn is_copy(path: Text, set: ExportSet) -> Bool {
+  any system, export in set {
+    any file, _ in export.files { path == path_of_copy(system, export.name, file) }
+  }
+}
+
+spec fn leads_to_copy(parent: Text, set: ExportSet) -> Bool {
+  any path: Text { is_copy(path, set) and leads_to(parent, path) }
+}
+
+spec fn leads_to(parent: Text, path: Text) -> Bool {
+  path.bytes.get(parent.size) == '/' and path.bytes[..parent.size] == parent.bytes
+}
+
+spec fn was_file(folder: io.Folder, path: Text) -> Bool {
+  any io.Folder.stat(looked_in, looked_at) returned stat {
+    looked_in.name == folder.name and looked_at == path and stat?.kind == :file
   }
 }
 

@@ -74,6 +74,88 @@ test "loose files and hidden folders in a set aren't taken for systems" {
   expect load(folder) == set
 }
 
+// The export lists names that would be harmless if they had been added.
+fn receive_odd_names() -> ExportSet {
+  var set = receive_two(), source = io.read_text("in/branch/1/manifest.json")
+  for file in [".db/logs/1", ".listed", "old/Thumbs.db/1", "old/desktop.ini"] {
+    Fs.write_file("in/branch/1/{file}", "")
+    listing = "\"{file}\":\"{codec.hex(sha256.sha256(""))}\","
+    source = source.replace(`"files":{`, `"files":{` + listing)
+  }
+
+  Fs.write_file("in/branch/1/manifest.json", source)
+  set["branch"] = manifest.parse("1", source)
+  set
+}
+
+type Addition = file | link | pipe | empty_folder | full_folder | unreadable_folder
+
+fn add(folder: io.Folder, path: Str, addition: Addition) {
+  match addition {
+    :file => folder.save(path, "")
+    :link => file_details.make_symlink_below(folder, path, "manifest.json")
+    :pipe => {
+      file_details.make_pipe("out/pipe", 0o600)
+      folder.rename("pipe", path)
+    }
+    :empty_folder => folder.make_folders(path)
+    :full_folder => Fs.write_file(folder.name_of("{path}/data/rows.csv"), "")
+    :unreadable_folder => {
+      folder.make_folders(path)
+      file_details.set_metadata(folder, path, 0)
+    }
+  }
+}
+
+test "whatever is added to a set, wherever, is named unless it's harmless" {
+  set = receive_odd_names()
+  folder = copy_out(set)
+  parent = each(
+    "",
+    "/branch",
+    "/branch/1",
+    "/branch/1/.db/logs",
+    "/branch/1/old/Thumbs.db",
+    "/staffing/1/data",
+  )
+  name = each(".a", "Thumbs.db", "desktop.ini", "thumbs.db", "lost+found", "dat", "rows.csv.1")
+  (path, addition) = ("exports{parent}/{name}", each(Addition.all))
+  add(folder, path, addition)
+
+  if name == ".a" or (addition is :file and name is "Thumbs.db" | "desktop.ini") {
+    expect verify(folder, set) succeeds
+  } else if parent == "" and addition is not :file | :link | :pipe {
+    expect verify(folder, set) fails Damage.unlisted_system(_, _)
+    expect load(folder) fails Damage.unlisted_system(_, _)
+    return
+  } else {
+    expect problem_with(folder, set) == "\"out/{path}\" was added to the set"
+  }
+
+  expect load(folder) == set  // So it can be compared with, and replaced without --allow-older.
+}
+
+fn problem_with(folder: io.Folder, set: ExportSet) -> Text? {
+  verify(folder, set) catch e { return "{e}" }
+  none
+}
+
+test "a name that's listed in one place doesn't belong in another" {
+  set = receive_odd_names()
+  folder = copy_out(set)
+  path = "exports/" + each("manifest.json", "branch/1/rows.csv", "staffing/1/old")
+  add(folder, path, :file)
+  expect problem_with(folder, set) == "\"out/{path}\" was added to the set"
+}
+
+test "a harmless name is still checked if it's listed" {
+  set = receive_odd_names()
+  folder = copy_out(set)
+  path = "exports/branch/1/" + each(".db/logs/1", ".listed", "old/desktop.ini")
+  folder.save(path, "changed")
+  expect problem_with(folder, set) == "\"out/{path}\" doesn't match its checksum"
+}
+
 test "a copy has the permissions of its original" {
   set = receive_two()
   mode = each(0o400, 0o640, 0o644)
