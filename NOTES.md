@@ -4,7 +4,6 @@
 - **What does an export look like?** The spec gives no format. Here it's a folder with a manifest, as README.md describes, and it's a full export: one with sequence number 120 contains everything up to 120. Incremental exports would need another design.
 - **Should a damaged export be stepped past?** Here it stops the run, so that somebody has it sent again, and the previous set stays active. Stepping past it would hide a broken feed. But a bad manifest stops every run until it's mended or moved away, even in an old export that wouldn't be chosen.
 - **Can a system's sequence numbers start again?** Here they can't. If a later export has a lower number, the run stops, since other systems' references to those numbers would be ambiguous. One export with a wrong, future time does the same: once the next arrives, every run stops until it's moved away, even with `--allow-older`. The alternative is to go by numbers alone, and only warn.
-- **Should `verify` notice files that were added to a set?** Here it checks the listed files, and that set.json leaves out no system's folder. An extra file or export goes unnoticed, and a recovery might read it. To refuse those would also refuse a stray Thumbs.db.
 - **Does a set have to withstand deliberate changes?** Here it doesn't. If a system that no other relies on is removed from both set.json and the set's folders, the rest counts as intact. To notice that would take a list of the required systems, or a checksum that's kept elsewhere.
 - **Who has to read the sets at the standby site?** Here the copies keep their modes, but get the owner and group of any new file of whoever runs `stage`. So only that account can recover from a private export, and what one group could read, that account's group now can. To keep the owners, `stage` would have to run as root.
 - **How long are old sets kept?** Here forever. Somebody has to remove them before the standby disk fills.
@@ -16,6 +15,7 @@
 4. The previous recovery set stays active until the new one is completely copied and verified, even if the power fails.
 5. The exports and the earlier recovery sets are never changed or removed.
 6. The standby site never loses a system or goes back to older data, unless I ask for that.
+7. A set that's called intact, or is made active, holds its exports' manifests and listed files, and nothing else under exports/, apart from the harmless names.
 
 ## Other rules
 - The newer of two exports has the higher sequence number, then the later time, and then the name that sorts last.
@@ -29,7 +29,8 @@
 - `stage` can fail after its set has become active, as when its last line can't be printed. `verify` says which set is active.
 - A second `stage` to the same folder waits for the first.
 - A stored set is damaged if it isn't consistent, or if its set.json leaves out a folder of its exports/ whose name doesn't begin with a dot.
-- If the latest set has the chosen exports but its data is damaged, they're copied again as a new set.
+- A folder whose name begins with a dot is only harmless if it was added. If a manifest lists a file in it, it's searched for additions like any other.
+- A set isn't intact if a folder that staging made in it can't be listed, since it may hide an addition.
 - An export that was made before the active set's needs `--allow-older` even if its number is higher, since it may be from before the numbering started again.
 - If ACTIVE is missing, the chosen set is compared with the latest set, which is the one with the highest number.
 - If ACTIVE is there but can't be read, or the list or manifests of the set to compare with can't be, staging needs `--allow-older`.

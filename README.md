@@ -45,6 +45,8 @@ A bad manifest stops the run, and so does a chosen export whose file is missing 
 
 The folder has to exist already. A set is copied under a hidden name, synced and verified before it gets its number, and only then is ACTIVE replaced. After a failure or a crash, just run `stage` again. If the latest set already holds the chosen exports, it's verified and not copied again.
 
+A set isn't intact if a listed file is missing or changed, or if its exports/ holds, at any depth, a file, link or folder that staging wouldn't have put there. `verify` then names one such path. `stage` leaves that set alone and copies a new one. Added names that begin with a dot, whatever is inside them, and files called exactly Thumbs.db or desktop.ini are harmless.
+
 `stage` refuses a set that lacks one of the active set's systems or has an older export, unless you pass `--allow-older`. If ACTIVE is missing, it compares with the latest set.
 
 ## What's proved, and what's only tested
@@ -59,6 +61,7 @@ These stop at the lists that the picker takes and returns. Finding the exports, 
 Proved about staging:
 - The set that's staged is the one that was chosen from the exports folder, and its preview was printed first.
 - A new set is copied, synced to disk and verified, in that order, before it gets its number. Verification takes a matching checksum for every listed file.
+- Verification lists every folder that leads to a copied file, and passes only if each name there is a copied file, a folder that leads to one, or harmless.
 - Only a numbered set that this run has verified is made active. Its name is what's written to ACTIVE, in one durable step. A set that's reused isn't synced again, since the run that numbered it did that.
 - Copying only writes in the unfinished set, nothing else is renamed or removed, and the only other file that's written is ACTIVE. Only the `stage` command writes, and only once it has found that neither folder is inside the other.
 - Without `--allow-older` on the command line, a set gets a number or is made active only if it has every system of the active set that was read, and no export that's older, has a lower number or was made earlier. If ACTIVE is missing, the same goes for the latest set. That comparison refuses a set only for one of those reasons.

@@ -22,6 +22,7 @@ pub type Damage =
   | malformed(path: Text)
   | other_exports(path: Text)
   | unlisted_system(path: Text, system: Text)
+  | added(path: Text)
 
 pub Damage is Shown {
   fn text(self) -> LogLine {
@@ -30,6 +31,7 @@ pub Damage is Shown {
       :malformed(path) => "{path} is damaged"
       :other_exports(path) => "{path} doesn't match the exports"
       :unlisted_system(path, system) => "{path} leaves out {system}"
+      :added(path) => "{path} was added to the set"
     }
   }
 }
@@ -51,6 +53,9 @@ fn contents_of(set: ExportSet) -> Contents {
 fn path_of_copy(system: Str, export_name: Str, file: Str) -> Text {
   "{copies_folder}/{system}/{export_name}/{file}"
 }
+
+// Turns a path in a set into one in the exports folder, where "" is that folder itself.
+fn original_of(path: Str) -> Str { path.cut('/').1 else "" }
 
 fn path_in(parent: Str, name: Str) -> Text { "{parent}/{name}" }
 
@@ -81,35 +86,56 @@ pub fn copy_into(target: io.Folder, inbox: io.Folder, set: ExportSet) {
     io.Folder.sync_tree,
   ]
 
-  make_folder_like(file_details.metadata_of(inbox).mode, target, copies_folder)
-  for path in folders_of(set) {
-    original = file_details.metadata_in(inbox, path) else fail inbox.error(path, :missing)
-    make_folder_like(original.mode, target, "{copies_folder}/{path}")
+  copies = copies_of(set)
+  for path in folders_of(copies) {
+    original = original_of(path)
+    metadata = file_details.metadata_in(inbox, original) else fail inbox.error(original, :missing)
+    make_folder_like(metadata.mode, target, path)
   }
 
-  for system, export in set {
-    for file, _ in export.files {
-      copy_file(
-        inbox.open("{system}/{export.name}/{file}"),
-        target,
-        path_of_copy(system, export.name, file),
-      )
-    }
-  }
+  for path in copies { copy_file(inbox.open(original_of(path)), target, path) }
 
   target.save(contents_file, "{json.pretty(json.encode(contents_of(set)))}\n", durable: false)
   target.sync_tree()
 }
 
-// Returns the folders that lead to these exports' files, each before those that are inside it.
-fn folders_of(set: ExportSet) -> Set<Text> {
-  var folders = Set<Text>()
+// Returns the path of each of these exports' files in a set.
+fn copies_of(set: ExportSet) -> Set<Text> {
+  claim every path in result { is_copy(path, set) }
+  claim every system, export in set {
+    every file, _ in export.files { result.has(path_of_copy(system, export.name, file)) }
+  }
+
+  var paths = Set<Text>()
   for system, export in set {
+    invariant every path in paths { is_copy(path, set) }
+
     for file, _ in export.files {
-      path = "{system}/{export.name}/{file}"
-      for at, byte in path.bytes {
-        if byte == '/' { folders.add(path[..at]) }
-      }
+      invariant every path in paths { is_copy(path, set) }
+
+      paths.add(path_of_copy(system, export.name, file))
+    }
+  }
+
+  paths
+}
+
+// Returns the folders that lead to these files, each before those that are inside it.
+fn folders_of(paths: Set<Text>) -> Set<Text> {
+  claim every parent in result {
+    any path in paths { leads_to(parent, path) }
+  }
+
+  claim every path in paths {
+    every parent: Text {
+      if leads_to(parent, path) { result.has(parent) }
+    }
+  }
+
+  var folders = Set<Text>()
+  for path in paths {
+    for at, byte in path.bytes {
+      if byte == '/' { folders.add(path[..at]) }
     }
   }
 
@@ -140,7 +166,7 @@ fn copy_file(original: io.File, target: io.Folder, path: Str) {
 }
 
 // Fails unless the folder holds every file of these exports, each with the checksum that its
-// system gave it. So this finds damage from before the copy as well as from after.
+// system gave it, and no other data. So this finds damage from before the copy as well as after.
 pub fn verify(folder: io.Folder, set: ExportSet) {
   claim if succeeds {
     every system, export in set {
@@ -168,6 +194,40 @@ pub fn verify(folder: io.Folder, set: ExportSet) {
       if checksum_of(folder, path) != checksum { fail Damage.wrong_checksum(folder.name_of(path)) }
     }
   }
+
+  refuse_additions(folder, set)
+}
+
+// This only looks in the folders that staging made, so an added one doesn't have to be readable.
+fn refuse_additions(folder: io.Folder, set: ExportSet) {
+  claim if succeeds { holds_nothing_else(folder, set) }
+
+  copies = copies_of(set)
+  folders = folders_of(copies)
+  prove every parent in folders { leads_to_copy(parent, set) }
+  prove every parent: Text {
+    if leads_to_copy(parent, set) { folders.has(parent) }
+  }
+
+  for parent in folders {
+    invariant every done in folders { _rest.has(done) or has_no_addition(folder, done, set) }
+
+    names = folder.list_names(parent)
+    for at, name in names {
+      invariant every done in names[..at] { belongs(folder, parent, done, set) }
+
+      path = path_in(parent, name)
+      if not (copies.has(path) or folders.has(path) or is_harmless(folder, parent, name)) {
+        fail Damage.added(folder.name_of(path))
+      }
+    }
+  }
+}
+
+// Snapshots and file browsers leave these behind.
+fn is_harmless(folder: io.Folder, parent: Str, name: Str) -> Bool {
+  name.starts_with(".")
+    or (name is "Thumbs.db" | "desktop.ini" and folder.stat(path_in(parent, name))?.kind == :file)
 }
 
 spec fn has_each_stored_system(set: ExportSet, folder: io.Folder) -> Bool {
@@ -178,22 +238,27 @@ spec fn has_each_stored_system(set: ExportSet, folder: io.Folder) -> Bool {
   }
 }
 
-// Each folder on the way to a copy was searched, and has only what staging put there or is
-// harmless.
+// Anything that's added, at any depth, begins with a new name in a folder that leads to a copy.
 spec fn holds_nothing_else(folder: io.Folder, set: ExportSet) -> Bool {
   every parent: Text {
-    if leads_to_copy(parent, set) {
-      any io.Folder.list_names(listed, path) returned names {
-        listed.name == folder.name and path == parent and every name in names {
-          found = path_in(parent, name)
-          is_copy(found, set)
-            or leads_to_copy(found, set)
-            or name.starts_with(".")
-            or ((name == "Thumbs.db" or name == "desktop.ini") and was_file(folder, found))
-        }
-      }
-    }
+    if leads_to_copy(parent, set) { has_no_addition(folder, parent, set) }
   }
+}
+
+spec fn has_no_addition(folder: io.Folder, parent: Text, set: ExportSet) -> Bool {
+  any io.Folder.list_names(listed, path) returned names {
+    listed.name == folder.name
+      and path == parent
+      and every name in names { belongs(folder, parent, name, set) }
+  }
+}
+
+spec fn belongs(folder: io.Folder, parent: Text, name: Text, set: ExportSet) -> Bool {
+  path = path_in(parent, name)
+  is_copy(path, set)
+    or leads_to_copy(path, set)
+    or name.starts_with(".")
+    or ((name == "Thumbs.db" or name == "desktop.ini") and was_file(folder, path))
 }
 
 spec fn is_copy(path: Text, set: ExportSet) -> Bool {
