@@ -567,6 +567,14 @@ test "harmless names in a set get no message" with scenarios {
   })
 }
 
+test "lost+found is neither a system nor an export that's arriving" with scenarios {
+  with_tool(night_export("in"), () => {
+    write_file("in/lost+found/1234/manifest.json", "\{")
+    write_file("in/branch/lost+found/77", "x")
+    expect run_command("preview in") == CommandResult { stdout: "Chosen set:\n{night_table}" }
+  })
+}
+
 // Stages the morning's set, and then gives it the set.json of a set that has just the branch
 // export.
 fn with_shortened_list(scene: fn()) {
