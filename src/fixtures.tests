@@ -1,5 +1,7 @@
-// Exports for tests, as the files that would be received.
+// Exports for tests, as the files that would be received, and things to put among them.
 import codec
+import file_details
+import io
 import json
 import sha256
 
@@ -27,4 +29,26 @@ pub fn named_export_files(
     .finish()
 
   [("in/{system}/{name}/data/rows.csv", rows), ("in/{system}/{name}/manifest.json", manifest)]
+}
+
+pub type Addition = file | link | pipe | empty_folder | full_folder | unreadable_folder
+
+pub fn add(folder: io.Folder, path: Str, addition: Addition) {
+  match addition {
+    :file => folder.save(path, "")
+    :link => file_details.make_symlink_below(folder, path, "manifest.json")
+    :pipe => {
+      file_details.make_pipe("pipe", 0o600)
+      io.Folder.open_to_edit(".").rename("pipe", path, into: folder)
+    }
+    :empty_folder => folder.make_folders(path)
+    :full_folder => {
+      folder.make_folders("{path}/1")
+      folder.save("{path}/1/manifest.json", "")
+    }
+    :unreadable_folder => {
+      folder.make_folders(path)
+      file_details.set_metadata(folder, path, 0)
+    }
+  }
 }

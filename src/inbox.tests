@@ -1,6 +1,6 @@
 import file_details
 import system { FakeDisk }
-import ./fixtures { Files, export_files }
+import ./fixtures { Addition, Files, add, export_files }
 
 with Fs, Disk, FileInfo, FileControl = FakeDisk.new()
 
@@ -25,8 +25,26 @@ test "loose files and hidden folders are ignored, and an export without a manife
   expect inbox.arriving == ["branch/2"]
 }
 
+test "an ignored name changes nothing, whatever it is and wherever it is" {
+  receive(export_files("branch", 1))
+  before = scan_inbox()
+  path = "{each("", "branch/")}{each("lost+found", ".trash")}"
+  add(io.Folder.open_to_edit("in"), path, each(Addition.all))
+  expect scan_inbox() == before
+
+  Fs.denied = ["in/{path}"]  // Now it can't even be looked at.
+  expect scan_inbox() == before
+}
+
+test "a name that's only like lost+found is a system or an export" {
+  name = each("Lost+Found", "lost+found2", "old-lost+found", "lost")
+  receive([("in/{name}/{name}/a", "")])
+  inbox = scan_inbox()
+  expect inbox.histories.keys() == [name] and inbox.arriving == ["{name}/{name}"]
+}
+
 test "a folder with no systems is refused" {
-  receive([("in/README", "")])
+  receive([(each("in/README", "in/lost+found/1"), "")])
   expect scan_inbox() fails Problem.no_systems("in")
 }
 

@@ -1,5 +1,5 @@
 import system { FakeDisk }
-import ./fixtures { export_files }
+import ./fixtures { Addition, add, export_files }
 
 with Fs, Disk, FileInfo, FileControl = FakeDisk.new()
 
@@ -74,6 +74,16 @@ test "loose files and hidden folders in a set aren't taken for systems" {
   expect load(folder) == set
 }
 
+test "a hidden name in a set is harmless even if it can't be looked at" {
+  set = receive_two()
+  folder = copy_out(set)
+  path = "exports/{each("", "branch/1/")}.snapshot"
+  add(folder, path, :full_folder)
+  Fs.denied = ["out/{path}"]
+  verify(folder, set)
+  expect load(folder) == set
+}
+
 // The export lists names that would be harmless if they had been added.
 fn receive_odd_names() -> ExportSet {
   var set = receive_two(), source = io.read_text("in/branch/1/manifest.json")
@@ -86,25 +96,6 @@ fn receive_odd_names() -> ExportSet {
   Fs.write_file("in/branch/1/manifest.json", source)
   set["branch"] = manifest.parse("1", source)
   set
-}
-
-type Addition = file | link | pipe | empty_folder | full_folder | unreadable_folder
-
-fn add(folder: io.Folder, path: Str, addition: Addition) {
-  match addition {
-    :file => folder.save(path, "")
-    :link => file_details.make_symlink_below(folder, path, "manifest.json")
-    :pipe => {
-      file_details.make_pipe("out/pipe", 0o600)
-      folder.rename("pipe", path)
-    }
-    :empty_folder => folder.make_folders(path)
-    :full_folder => Fs.write_file(folder.name_of("{path}/data/rows.csv"), "")
-    :unreadable_folder => {
-      folder.make_folders(path)
-      file_details.set_metadata(folder, path, 0)
-    }
-  }
 }
 
 test "whatever is added to a set, wherever, is named unless it's harmless" {
