@@ -19,8 +19,9 @@
 
 ## Other rules
 - The newer of two exports has the higher sequence number, then the later time, and then the name that sorts last.
-- Every folder at the top of the exports folder is a system, and the set needs an export from each, so an empty one, even lost+found, means that there's no set.
-- Loose files and names that begin with a dot are ignored where systems and exports are looked for. A symbolic link there, or at a listed file, is an error.
+- Every folder at the top of the exports folder is a system, unless it's ignored, and the set needs an export from each, so an empty one means that there's no set.
+- Loose files, names that begin with a dot and the exact name lost+found are ignored where systems and exports are looked for, even if they can't be read. Any other symbolic link there, or one at a listed file, is an error.
+- Inside an export or a stored set, lost+found is a name like any other.
 - An export that had read from a system with no folder is stepped past, unless it had read up to 0, which means nothing.
 - A manifest has to list at least one file, and not itself. Its unknown fields are ignored.
 - A file that its manifest doesn't list is left out, with a warning. A folder that can't be searched for such files only gets a warning too.

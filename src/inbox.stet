@@ -84,13 +84,20 @@ fn warn_unsearched(path: Str, cause: io.Error) {
 
 // A link is an error, because to skip one could leave out a whole system without a word.
 fn subfolders(parent: io.Folder) -> List<Text> {
-  entries = parent.list().filter(entry => not entry.name.starts_with("."))
-  if entries.first_where(entry => entry.stat.kind is :link) is some(link) {
-    fail parent.error(link.name, :link)
+  var names = List<Text>()
+  for name in parent.list_names() {
+    if is_ignored(name) { continue }  // This comes first, since even looking it up may fail.
+
+    kind = parent.stat(name)?.kind
+    if kind == :link { fail parent.error(name, :link) }
+    if kind == :folder { names.push(name) }
   }
 
-  entries.filter(entry => entry.stat.kind is :folder).map(entry => entry.name)
+  names
 }
+
+// A volume has a lost+found at its top, and may hold all of the exports or just one system's.
+fn is_ignored(name: Str) -> Bool { name.starts_with(".") or name == "lost+found" }
 
 fn read_export(folder: io.Folder, system: Str, name: Str) -> Export? {
   path = "{system}/{name}/{manifest.file_name}"

@@ -231,10 +231,16 @@ fn is_harmless(folder: io.Folder, parent: Str, name: Str) -> Bool {
 }
 
 spec fn has_each_stored_system(set: ExportSet, folder: io.Folder) -> Bool {
-  any io.Folder.list(listed, path) returned entries {
-    listed.name == folder.name and path == copies_folder and every entry in entries {
-      if entry.stat.kind is :folder { entry.name.starts_with(".") or set.has(entry.name) }
+  any io.Folder.list_names(listed, path) returned names {
+    listed.name == folder.name and path == copies_folder and every name in names {
+      name.starts_with(".") or set.has(name) or was_not_folder(folder, path_in(copies_folder, name))
     }
+  }
+}
+
+spec fn was_not_folder(folder: io.Folder, path: Text) -> Bool {
+  any io.Folder.stat(looked_in, looked_at) returned stat {
+    looked_in.name == folder.name and looked_at == path and stat?.kind != :folder
   }
 }
 
@@ -294,10 +300,17 @@ fn read_contents(folder: io.Folder) -> Contents {
   }
 
   if contents.systems.is_empty() { fail Damage.malformed(folder.name_of(contents_file)) }
-  for entry in folder.list(copies_folder) {
-    is_system = entry.stat.kind is :folder and not entry.name.starts_with(".")
-    if is_system and not contents.systems.has(entry.name) {
-      fail Damage.unlisted_system(folder.name_of(contents_file), entry.name)
+  names = folder.list_names(copies_folder)
+  for at, name in names {
+    invariant every done in names[..at] {
+      done.starts_with(".")
+        or contents.systems.has(done)
+        or was_not_folder(folder, path_in(copies_folder, done))
+    }
+
+    if name.starts_with(".") or contents.systems.has(name) { continue }
+    if folder.stat(path_in(copies_folder, name))?.kind == :folder {
+      fail Damage.unlisted_system(folder.name_of(contents_file), name)
     }
   }
 
