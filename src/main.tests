@@ -575,6 +575,23 @@ test "lost+found is neither a system nor an export that's arriving" with scenari
   })
 }
 
+test "a damaged export is named by its path in the exports folder" with scenarios {
+  with_tool(night_export("inbox") + [("site/.keep", "")], () => {
+    write_file("inbox/branch/0105-0200/rows.csv", "damaged\n")
+    (given, shown) = each(
+      ("inbox", "inbox"),
+      ("inbox/", "inbox"),
+      ("/here/inbox", "/here/inbox"),
+      ("./inbox", "./inbox"),
+    )
+    expect run_command("stage {given} --to site") == CommandResult {
+      exit_code: 1,
+      stdout: "Chosen set:\n{night_table}",
+      stderr: "standby: \"{shown}/branch/0105-0200/rows.csv\" doesn't match its checksum\n",
+    }
+  })
+}
+
 // Stages the morning's set, and then gives it the set.json of a set that has just the branch
 // export.
 fn with_shortened_list(scene: fn()) {
