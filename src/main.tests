@@ -5,7 +5,7 @@ import sha256
 import sim
 import server/scenarios {
   CommandResult, check_all_or_nothing, check_concurrent, main_host, read_file, remove_file,
-  run_command, write_file,
+  run_command, set_disk_fault, write_file,
 }
 import ./fixtures { Files, export_files, named_export_files }
 
@@ -285,7 +285,7 @@ test "a run that fails leaves the standby folder as it was" with scenarios {
     message = match each(Mishap.all) {
       :damaged_export => {
         write_file("in/staffing/47/data/rows.csv", "staffing up to 4")
-        "staffing/47/data/rows.csv\" doesn't match its checksum"
+        "\"in/staffing/47/data/rows.csv\" doesn't match its checksum"
       }
       :missing_file => {
         remove_file("in/staffing/47/data/rows.csv")
@@ -589,6 +589,57 @@ test "a damaged export is named by its path in the exports folder" with scenario
       stdout: "Chosen set:\n{night_table}",
       stderr: "standby: \"{shown}/branch/0105-0200/rows.csv\" doesn't match its checksum\n",
     }
+  })
+}
+
+// Runs `stage`, and calls `meddle` once everything has been copied, before it's verified.
+fn stage_with_meddling(meddle: fn()) -> CommandResult {
+  set_disk_fault(:slow(10s))
+  running = scenarios.start_command(stage_command)
+  expect scenarios.becomes_true(5m, () => read_file("site/.unfinished-set/set.json") is not none)
+  meddle()
+  set_disk_fault(:ok)
+
+  exit_code = running.wait_for_exit(5m) else panic("stage didn't end")
+  CommandResult { exit_code, stdout: running.stdout(), stderr: running.stderr() }
+}
+
+type Spoiled = original | duplicate | both | duplicate_and_original_is_gone
+
+test "a bad checksum is blamed on the side that's at fault" with scenarios {
+  path = each("branch/9/data/rows.csv", "documents/120/manifest.json", "staffing/47/data/rows.csv")
+  spoiled = each(Spoiled.all)
+
+  // A manifest has no checksum until it has been read.
+  if spoiled is :original and path.ends_with("manifest.json") { return }
+
+  with_update_due(() => {
+    before = files_in("site")
+    if spoiled is :original { write_file("in/{path}", "damaged") }
+    staged = stage_with_meddling(() => {
+      if spoiled is not :original { write_file("site/.unfinished-set/exports/{path}", "garbled") }
+      if spoiled is :both { write_file("in/{path}", "damaged") }
+      if spoiled is :duplicate_and_original_is_gone { remove_file("in/{path}") }
+    })
+
+    verdict = match spoiled {
+      :original | :both => " doesn't match its checksum"
+      :duplicate => " is good, but its copy at the standby site is bad"
+      :duplicate_and_original_is_gone => ": no such file or folder"
+    }
+
+    expect staged.stderr == "standby: \"in/{path}\"{verdict}\n"
+    expect staged.exit_code == 1 and files_in("site") == before
+  })
+}
+
+test "a set that gains a file while it's being copied isn't made active" with scenarios {
+  with_update_due(() => {
+    before = files_in("site")
+    added = "site/.unfinished-set/exports/branch/9/data/rows2.csv"
+    staged = stage_with_meddling(() => write_file(added, ""))
+    expect staged.stderr == "standby: \"{added}\" was added to the set\n"
+    expect staged.exit_code == 1 and files_in("site") == before
   })
 }
 
