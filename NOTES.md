@@ -26,6 +26,7 @@
 - A manifest has to list at least one file, and not itself. Its unknown fields are ignored.
 - A file that its manifest doesn't list is left out, with a warning. A folder that can't be searched for such files only gets a warning too.
 - A copied file or folder keeps its mode, less the umask, but not its owner, group or times. A set's exports/ takes the exports folder's mode, and a folder's owner always has full access.
+- When a new copy fails its checksum, the original is read again to say which is at fault. If it can't be read by then, that's the failure that's reported.
 - The exports folder and the standby folder can't be inside one another.
 - `stage` can fail after its set has become active, as when its last line can't be printed. `verify` says which set is active.
 - A second `stage` to the same folder waits for the first.

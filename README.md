@@ -35,7 +35,7 @@ Each export is a folder, SYSTEM/EXPORT, that holds its files and a `manifest.jso
 
 This export contains its own system's changes up to number 120, and had read staffing's up to 45. `files` gives the SHA-256 of each file. All four fields are required. Deliver the manifest last: an export without one counts as still arriving, and is passed over.
 
-A bad manifest stops the run, and so does a chosen export whose file is missing or fails its checksum, which is only found when `stage` copies it. Have that export sent again, or move it away.
+A bad manifest stops the run, and so does a chosen export whose file is missing or fails its checksum, which is only found when `stage` copies it. The message names the file in the exports folder. Have that export sent again, or move it away. If it says that the file is good and its copy is bad, look at the standby site instead.
 
 ## The standby folder
     ACTIVE                              the name of the active set, such as set-000002

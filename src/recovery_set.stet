@@ -23,6 +23,7 @@ pub type Damage =
   | other_exports(path: Text)
   | unlisted_system(path: Text, system: Text)
   | added(path: Text)
+  | miscopied(original: Text)
 
 pub Damage is Shown {
   fn text(self) -> LogLine {
@@ -32,8 +33,22 @@ pub Damage is Shown {
       :other_exports(path) => "{path} doesn't match the exports"
       :unlisted_system(path, system) => "{path} leaves out {system}"
       :added(path) => "{path} was added to the set"
+      :miscopied(original) => "{original} is good, but its copy at the standby site is bad"
     }
   }
+}
+
+// A copy that doesn't have the checksum that its system gave the original.
+pub type BadCopy { full_name: Text, original: Text, checksum: Text }
+
+pub BadCopy is Shown {
+  fn text(self) -> LogLine { "{Damage.wrong_checksum(@full_name)}" }
+}
+
+// Reads the original, to tell an export that has to be sent again from a fault at the standby site.
+pub fn BadCopy.find_cause(self, inbox: io.Folder) -> Damage {
+  name = inbox.name_of(@original)
+  if checksum_of(inbox, @original) == @checksum { :miscopied(name) } else { :wrong_checksum(name) }
 }
 
 fn contents_of(set: ExportSet) -> Contents {
@@ -191,7 +206,9 @@ pub fn verify(folder: io.Folder, set: ExportSet) {
   for system, export in set {
     for file, checksum in export.files {
       path = path_of_copy(system, export.name, file)
-      if checksum_of(folder, path) != checksum { fail Damage.wrong_checksum(folder.name_of(path)) }
+      if checksum_of(folder, path) != checksum {
+        fail BadCopy { full_name: folder.name_of(path), original: original_of(path), checksum }
+      }
     }
   }
 

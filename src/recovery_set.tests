@@ -33,7 +33,7 @@ test "any file that's changed or missing is found" {
   folder = copy_out(set)
   path = "exports/{each("branch", "staffing")}/1/{each("data/rows.csv", "manifest.json")}"
   folder.save(path, folder.read_text(path) + " ")
-  expect verify(folder, set) fails Damage.wrong_checksum(_)
+  expect verify(folder, set) fails BadCopy { .. }
   folder.remove(path)
   expect verify(folder, set) fails io.Error { reason: :missing, .. }
 }

@@ -192,6 +192,7 @@ fn add_set(standby: io.Folder, inbox: io.Folder, set: ExportSet, name: Str) {
     verify(standby, draft, set)
   } catch e {
     discard_draft(standby)
+    if e is recovery_set.BadCopy(bad) { fail bad.find_cause(inbox) }
     fail e
   }
 
