@@ -643,6 +643,43 @@ test "a set that gains a file while it's being copied isn't made active" with sc
   })
 }
 
+fn mistyped_export(top: Str) -> Files {
+  branch_export("{top}/branch/0105-0400", "2205-01-05T04:00:00+00:00", 9)
+}
+
+test "an export that's dated in the future stops the run" with scenarios {
+  with_tool(night_site() + night_export("in") + mistyped_export("in"), () => {
+    before = files_in("site")
+    refused = run_command(each("preview in", stage_command, "stage in --to site --allow-older"))
+    expect refused.exit_code == 1 and refused.stdout == "" and files_in("site") == before
+    expect refused.stderr.starts_with(
+      "standby: \"in/branch/0105-0400/manifest.json\": its time, 2205-01-05T04:00:00.000Z, "
+        + "is more than 24 hours in the future; this machine's clock says 2027-03-01T09:00:"
+    )
+  })
+}
+
+test "a stored set that's dated in the future is still intact, and compared with" with scenarios {
+  records =
+    site_records("0105-0400", "fd1e76d58d0fedb3161c942139e8819a55e2c09e84817cae7129ee97a5471f9f")
+  with_tool(mistyped_export(first_copies) + records + night_export("in"), () => {
+    expect run_command("verify site") == CommandResult {
+      stdout: """
+        Active set:
+          SYSTEM  EXPORT     SEQUENCE  EXPORTED AT
+          branch  0105-0400         9  2205-01-05 04:00 +0000
+
+        set-000001 is intact.
+
+        """,
+    }
+
+    expect run_command(stage_command).stderr
+      .starts_with("standby: the active set has a newer export from branch;")
+    expect run_command("{stage_command} --allow-older").exit_code == 0
+  })
+}
+
 // Stages the morning's set, and then gives it the set.json of a set that has just the branch
 // export.
 fn with_shortened_list(scene: fn()) {
