@@ -12,7 +12,10 @@ pub fn export_files(system: Str, sequence: Int, read: List<(Text, Int)> = []) ->
   named_export_files(system, "{sequence}", sequence, minute: sequence, read: read)
 }
 
-// Minutes count from 2027-01-07 00:00 UTC. The one file, data/rows.csv, says how far it goes.
+// Minutes count from 2027-01-07 00:00 UTC.
+pub fn time_of(minute: Int) -> Moment { Moment.from_seconds(1_799_280_000 + 60 * minute) }
+
+// The one file, data/rows.csv, says how far it goes.
 pub fn named_export_files(
   system: Str,
   name: Str,
@@ -22,7 +25,7 @@ pub fn named_export_files(
 ) -> Files {
   rows = "{system} up to {sequence}"
   manifest = json.object()
-    .put("exported_at", Moment.from_seconds(1_799_280_000 + 60 * minute))
+    .put("exported_at", time_of(minute))
     .put("sequence", sequence)
     .put("read", Map.of_pairs(read))
     .put("files", Map<Text, Text>.of_pairs([("data/rows.csv", codec.hex(sha256.sha256(rows)))]))

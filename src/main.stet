@@ -33,6 +33,11 @@ spec fn was_shown(picked: Pick) -> Bool {
   }
 }
 
+// No export that's dated more than 24 hours ahead is ever staged.
+claim before standby.stage(_, _, set, _) {
+  last Clock.now returned now and every _, export in set { export.exported_at <= now + 24h }
+}
+
 // Only the stage command stages, and it allows an older set only if its command line does.
 claim before standby.stage(_, _, _, allow_older) {
   any cli.read<Command>(_) returned command {
@@ -145,6 +150,9 @@ fn verify(standby_path: Path) {
       }
     }
   }
+
+  // The clock may be wrong after a power cut.
+  claim never uses Clock
 
   site = io.Folder.open_to_read(standby_path)
   active = standby.load_active(site) else fail Refusal.no_active_set

@@ -680,6 +680,28 @@ test "a stored set that's dated in the future is still intact, and compared with
   })
 }
 
+type Minute = Int where 0 <= it <= 4 * 24 * 60
+
+test "whatever the clock says, only an export that's over a day ahead is refused" (
+  exported: Minute,
+  clock: Minute,
+  allow_older: Bool,
+) with scenarios {
+  with_tool(named_export_files("branch", "a", 1, exported) + [("site/notes.txt", "")], () => {
+    now = main_host().run_function(() => Clock.now())
+    scenarios.move_clock(fixtures.time_of(clock) - now)
+    staged = run_command(stage_command + if allow_older { " --allow-older" } else { "" })
+    if exported - clock > 24 * 60 {
+      expect staged.exit_code == 1 and staged.stderr.contains("future")
+      expect files_in("site").keys() == ["site/notes.txt"]
+    } else {
+      expect staged.exit_code == 0
+      scenarios.move_clock(scenarios.day * -3650)
+      expect run_command("verify site").exit_code == 0
+    }
+  })
+}
+
 // Stages the morning's set, and then gives it the set.json of a set that has just the branch
 // export.
 fn with_shortened_list(scene: fn()) {

@@ -71,6 +71,9 @@ pub fn stage(standby: io.Folder, inbox: io.Folder, set: ExportSet, allow_older: 
 
   claim never uses files except [files.read, io.Folder.remove_tree, add_set, activate]
 
+  // Stored sets aren't judged by the clock, which may be wrong after a power cut.
+  claim Clock.now never called
+
   if not allow_older { refuse_setback(standby, set) }
   standby.remove_tree(draft)  // A run that was killed leaves one.
 
