@@ -16,6 +16,7 @@
 5. The exports and the earlier recovery sets are never changed or removed.
 6. The standby site never loses a system or goes back to older data, unless I ask for that.
 7. A set that's called intact, or is made active, holds its exports' manifests and listed files, and nothing else under exports/, apart from the harmless names.
+8. No export dated more than 24 hours ahead is ever staged, and the answer of `verify` never depends on the clock.
 
 ## Other rules
 - The newer of two exports has the higher sequence number, then the later time, and then the name that sorts last.
@@ -24,6 +25,7 @@
 - Inside an export or a stored set, lost+found is a name like any other.
 - An export that had read from a system with no folder is stepped past, unless it had read up to 0, which means nothing.
 - A manifest has to list at least one file, and not itself. Its unknown fields are ignored.
+- The clock is read once, just before the exports are, and after any wait for another `stage`. The message about a future manifest gives both times in UTC.
 - A file that its manifest doesn't list is left out, with a warning. A folder that can't be searched for such files only gets a warning too.
 - A copied file or folder keeps its mode, less the umask, but not its owner, group or times. A set's exports/ takes the exports folder's mode, and a folder's owner always has full access.
 - When a new copy fails its checksum, the original is read again to say which is at fault. If it can't be read by then, that's the failure that's reported.

@@ -37,6 +37,8 @@ This export contains its own system's changes up to number 120, and had read sta
 
 A bad manifest stops the run, and so does a chosen export whose file is missing or fails its checksum, which is only found when `stage` copies it. The message names the file in the exports folder. Have that export sent again, or move it away. If it says that the file is good and its copy is bad, look at the standby site instead.
 
+A manifest whose `exported_at` is more than 24 hours after this machine's clock is a bad one, even with `--allow-older`. Stored sets are never judged by the clock, which may be wrong after a power cut.
+
 ## The standby folder
     ACTIVE                              the name of the active set, such as set-000002
     set-000001/                         the previous set

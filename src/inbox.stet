@@ -4,6 +4,9 @@ import ./exports { Export, History }
 import ./manifest
 import ./picker { ExportSet, Histories }
 
+// How far ahead of this machine's clock an export may be dated.
+const max_hours_ahead = 24
+
 pub data Inbox {
   histories: Histories,
   arriving: List<Text>,  // The export folders that have no manifest yet.
@@ -12,6 +15,7 @@ pub data Inbox {
 pub type Problem =
   | no_systems(folder: Text)
   | bad_manifest(path: Text, manifest.Invalid)
+  | future_manifest(path: Text, exported_at: Moment, now: Moment)
   | reversal(later: Text, earlier: Text)
 
 pub Problem is Shown {
@@ -19,18 +23,30 @@ pub Problem is Shown {
     match self {
       :no_systems(folder) => "{folder} has no system folders"
       :bad_manifest(path, cause) => "{path}: {cause}"
+      :future_manifest(path, exported_at, now) => {
+        fault: LogLine = "is more than {max_hours_ahead} hours in the future"
+        "{path}: its time, {exported_at}, {fault}; this machine's clock says {now}"
+      }
       :reversal(later, earlier) =>
         "{later} was exported after {earlier}, but has a lower sequence number"
     }
   }
 }
 
-pub fn scan(folder: io.Folder) -> Inbox {
+pub fn scan(folder: io.Folder, now: Moment) -> Inbox {
+  claim if succeeds {
+    every _, history in result.histories { none_is_future(history.exports, now) }
+  }
+
   var inbox = Inbox { histories: Map(), arriving: [] }
   for system in subfolders(folder) {
+    invariant every _, earlier in inbox.histories { none_is_future(earlier.exports, now) }
+
     var received = List<Export>()
     for name in subfolders(folder.subfolder(system)) {
-      match read_export(folder, system, name) {
+      invariant none_is_future(received, now)
+
+      match read_export(folder, system, name, now) {
         some(export) => received.push(export)
         none => inbox.arriving.push("{system}/{name}")
       }
@@ -49,6 +65,10 @@ pub fn scan(folder: io.Folder) -> Inbox {
 
   if inbox.histories.is_empty() { fail Problem.no_systems(folder.name) }
   inbox
+}
+
+spec fn none_is_future(exports: [Export], now: Moment) -> Bool {
+  every export in exports { export.exported_at <= now + 24h }
 }
 
 // Returns the files that are in these exports' folders but not in their manifests.
@@ -99,8 +119,17 @@ fn subfolders(parent: io.Folder) -> List<Text> {
 // A volume has a lost+found at its top, and may hold all of the exports or just one system's.
 fn is_ignored(name: Str) -> Bool { name.starts_with(".") or name == "lost+found" }
 
-fn read_export(folder: io.Folder, system: Str, name: Str) -> Export? {
+fn read_export(folder: io.Folder, system: Str, name: Str, now: Moment) -> Export? {
   path = "{system}/{name}/{manifest.file_name}"
   source = folder.read(path) catch io.Error { reason: :missing, .. } { return none }
-  manifest.parse(name, source) catch e { fail Problem.bad_manifest(folder.name_of(path), e) }
+  export = manifest.parse(name, source) catch e {
+    fail Problem.bad_manifest(folder.name_of(path), e)
+  }
+
+  // This isn't part of parsing, since a stored set's manifests are never judged by the clock.
+  if export.exported_at > now + 1h * max_hours_ahead {
+    fail Problem.future_manifest(folder.name_of(path), export.exported_at, now)
+  }
+
+  export
 }

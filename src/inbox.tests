@@ -1,6 +1,6 @@
 import file_details
 import system { FakeDisk }
-import ./fixtures { Addition, Files, add, export_files }
+import ./fixtures { Addition, Files, add, export_files, named_export_files, time_of }
 
 with Fs, Disk, FileInfo, FileControl = FakeDisk.new()
 
@@ -8,7 +8,7 @@ fn receive(files: Files) {
   for (path, text) in files { Fs.write_file(path, text) }
 }
 
-fn scan_inbox() -> Inbox { scan(io.Folder.open_to_read("in")) }
+fn scan_inbox(now: Moment = time_of(0)) -> Inbox { scan(io.Folder.open_to_read("in"), now) }
 
 test "exports are found and ordered by number, not by name" {
   receive(export_files("人事", 9) + export_files("人事", 10) + export_files("branch", 1))
@@ -53,9 +53,24 @@ test "a bad manifest is refused" {
   expect scan_inbox() fails Problem.bad_manifest("in/branch/1/manifest.json", _)
 }
 
+test "an export may be dated exactly 24 hours ahead, but no more" {
+  written = each("2027-01-07T00:01:00Z", "2027-01-07T09:01:00+09:00", "2027-01-06T16:01:00-08:00")
+  for (path, text) in export_files("branch", 1) {
+    Fs.write_file(path, text.replace("{time_of(1)}", written))
+  }
+
+  expect io.read_text("in/branch/1/manifest.json").contains(written)
+  expect scan_inbox(time_of(1) - 24h) succeeds
+  expect scan_inbox(time_of(1) - 24h - 1us) fails Problem.future_manifest(_, _, _)
+}
+
+test "a future export is named even if a later one has arrived" {
+  receive(named_export_files("branch", "1", 1, minute: 9999) + export_files("branch", 2))
+  expect scan_inbox() fails Problem.future_manifest("in/branch/1/manifest.json", _, _)
+}
+
 test "numbering that started again is refused" {
-  restarted =
-    export_files("branch", 1).map(((path, text)) => (path, text.replace("2027-", "2999-")))
+  restarted = named_export_files("branch", "1", 1, minute: 901)
   receive(export_files("branch", 900) + restarted)
   expect scan_inbox() fails Problem.reversal("branch/1", "branch/900")
 }

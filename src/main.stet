@@ -22,7 +22,7 @@ claim before standby.stage(_, source, set, _) {
 }
 
 spec fn was_found_in(source: io.Folder, histories: Histories) -> Bool {
-  any inbox.scan(scanned) returned received {
+  any inbox.scan(scanned, _) returned received {
     scanned.name == source.name and identical(received.histories, histories)
   }
 }
@@ -86,7 +86,7 @@ fn local_zone() -> Zone {
 }
 
 fn choose_and_preview(exports: io.Folder) -> ExportSet {
-  received = inbox.scan(exports)
+  received = inbox.scan(exports, Clock.now())
   picked = picker.pick(received.histories)
   io.write_stdout(preview.describe(picked, received.arriving, local_zone()))
   :chosen(set) = picked.outcome else fail Refusal.no_consistent_set
@@ -106,7 +106,8 @@ fn stage(exports_path: Path, options: StageOptions) {
   }
 
   claim before io.Folder.open_to_read(opened) { opened == exports_path }
-  claim before inbox.scan(_) { io.Folder.lock returned _ }
+  claim before inbox.scan(_, _) { io.Folder.lock returned _ }
+  claim before Clock.now() { io.Folder.lock returned _ }
   claim before standby.stage(target, source, _, _) {
     (any io.Folder.open_to_edit(_) returned opened { opened.name == target.name })
       and (any io.Folder.open_to_read(_) returned opened { opened.name == source.name })
