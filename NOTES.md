@@ -1,12 +1,7 @@
 # Notes
 
 ## Open questions
-- **What does an export look like?** The spec gives no format. Here it's a folder with a manifest, as README.md describes, and it's a full export: one with sequence number 120 contains everything up to 120. Incremental exports would need another design.
-- **Should a damaged export be stepped past?** Here it stops the run, so that somebody has it sent again, and the previous set stays active. Stepping past it would hide a broken feed. But a bad manifest stops every run until it's mended or moved away, even in an old export that wouldn't be chosen.
-- **Can a system's sequence numbers start again?** Here they can't. If a later export has a lower number, the run stops, since other systems' references to those numbers would be ambiguous. One export with a wrong, future time does the same: once the next arrives, every run stops until it's moved away, even with `--allow-older`. The alternative is to go by numbers alone, and only warn.
-- **Does a set have to withstand deliberate changes?** Here it doesn't. If a system that no other relies on is removed from both set.json and the set's folders, the rest counts as intact. To notice that would take a list of the required systems, or a checksum that's kept elsewhere.
-- **Who has to read the sets at the standby site?** Here the copies keep their modes, but get the owner and group of any new file of whoever runs `stage`. So only that account can recover from a private export, and what one group could read, that account's group now can. To keep the owners, `stage` would have to run as root.
-- **How long are old sets kept?** Here forever. Somebody has to remove them before the standby disk fills.
+None.
 
 ## Rules that must always hold
 1. No chosen export relies on a later sequence number than its partner contains.
