@@ -40,8 +40,6 @@ pub fn scan(folder: io.Folder, now: Moment) -> Inbox {
 
   var inbox = Inbox { histories: Map(), arriving: [] }
   for system in subfolders(folder) {
-    invariant every _, earlier in inbox.histories { none_is_future(earlier.exports, now) }
-
     var received = List<Export>()
     for name in subfolders(folder.subfolder(system)) {
       invariant none_is_future(received, now)

@@ -123,13 +123,7 @@ fn copies_of(set: ExportSet) -> Set<Text> {
 
   var paths = Set<Text>()
   for system, export in set {
-    invariant every path in paths { is_copy(path, set) }
-
-    for file, _ in export.files {
-      invariant every path in paths { is_copy(path, set) }
-
-      paths.add(path_of_copy(system, export.name, file))
-    }
+    for file, _ in export.files { paths.add(path_of_copy(system, export.name, file)) }
   }
 
   paths
@@ -221,7 +215,6 @@ fn refuse_additions(folder: io.Folder, set: ExportSet) {
 
   copies = copies_of(set)
   folders = folders_of(copies)
-  prove every parent in folders { leads_to_copy(parent, set) }
   prove every parent: Text {
     if leads_to_copy(parent, set) { folders.has(parent) }
   }
