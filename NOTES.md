@@ -29,6 +29,7 @@ None.
 - A second `stage` to the same folder waits for the first.
 - A stored set is damaged if it isn't consistent, or if its set.json leaves out a folder of its exports/ whose name doesn't begin with a dot.
 - A folder whose name begins with a dot is only harmless if it was added. If a manifest lists a file in it, it's searched for additions like any other.
+- A name in a set has to be spelled as its manifest spells it. So a standby disk that changes names, as by merging Data/ with data/, can't hold such an export.
 - A set isn't intact if a folder that staging made in it can't be listed, since it may hide an addition.
 - An export that was made before the active set's needs `--allow-older` even if its number is higher, since it may be from before the numbering started again.
 - If ACTIVE is missing, the chosen set is compared with the latest set, which is the one with the highest number.

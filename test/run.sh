@@ -42,5 +42,10 @@ diff -r in/documents/110 "site/$(cat site/ACTIVE)/exports/documents/110"
 expect_exit 0 "$PROGRAM" verify site
 expect_text out 'set-000001 is intact.'
 
+# Opening this pipe would wait forever.
+mkfifo site/set-000001/exports/人事/Thumbs.db
+expect_exit 1 "$PROGRAM" verify site
+expect_text err '"site/set-000001/exports/人事/Thumbs.db" was added to the set'
+
 expect_exit 0 "$PROGRAM" --help
 expect_text out usage
