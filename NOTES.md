@@ -8,10 +8,12 @@ None.
 2. Each chosen export is the newest that can belong to a consistent set, and if there is a consistent set, it's found.
 3. Every step back is explained, and the reason given is true.
 4. The previous recovery set stays active until the new one is completely copied and verified, even if the power fails.
-5. The exports and the earlier recovery sets are never changed or removed.
+5. Only `prune` removes a set, and only when it has just verified N higher ones that stay, one of which is the active set. The exports and the remaining sets never change, and a pruned set's number is never used again.
 6. The standby site never loses a system or goes back to older data, unless I ask for that.
 7. A set that's called intact, or is made active, holds its exports' manifests and listed files, and nothing else under exports/, apart from the harmless names.
-8. No export dated more than 24 hours ahead is ever staged, and the answer of `verify` never depends on the clock.
+8. No export dated more than 24 hours ahead is ever staged, and the answers of `list`, `verify`, `activate` and `prune` never depend on the clock.
+9. Only a set that was just verified becomes active.
+10. After a kill, a power cut or a disk fault at any point, no partly removed set is left under a set's name.
 
 ## Other rules
 - The newer of two exports has the higher sequence number, then the later time, and then the name that sorts last.
@@ -20,17 +22,25 @@ None.
 - Inside an export or a stored set, lost+found is a name like any other.
 - An export that had read from a system with no folder is stepped past, unless it had read up to 0, which means nothing.
 - A manifest has to list at least one file, and not itself. Its unknown fields are ignored.
-- The clock is read once, just before the exports are, and after any wait for another `stage`. The message about a future manifest gives both times in UTC.
+- The clock is read once, just before the exports are, and after any wait for another command. The message about a future manifest gives both times in UTC.
 - A file that its manifest doesn't list is left out, with a warning. A folder that can't be searched for such files only gets a warning too.
 - A copied file or folder keeps its mode, less the umask, but not its owner, group or times. A set's exports/ takes the exports folder's mode, and a folder's owner always has full access.
 - When a new copy fails its checksum, the original is read again to say which is at fault. If it can't be read by then, that's the failure that's reported.
 - The exports folder and the standby folder can't be inside one another.
-- `stage` can fail after its set has become active, as when its last line can't be printed. `verify` says which set is active.
-- A second `stage` to the same folder waits for the first.
+- `stage` and `activate` can fail after their set has become active, as when the last line can't be printed. `verify` says which set is active.
+- `stage`, `activate` and `prune`, even as a dry run, wait for one another in the same standby folder. `list` and `verify` never wait or write.
 - A stored set is damaged if it isn't consistent, or if its set.json leaves out a folder of its exports/ whose name doesn't begin with a dot.
 - A folder whose name begins with a dot is only harmless if it was added. If a manifest lists a file in it, it's searched for additions like any other.
 - A name in a set has to be spelled as its manifest spells it. So a standby disk that changes names, as by merging Data/ with data/, can't hold such an export.
 - A set isn't intact if a folder that staging made in it can't be listed, since it may hide an addition.
 - An export that was made before the active set's needs `--allow-older` even if its number is higher, since it may be from before the numbering started again.
 - If ACTIVE is missing, the chosen set is compared with the latest set, which is the one with the highest number.
-- If ACTIVE is there but can't be read, or the list or manifests of the set to compare with can't be, staging needs `--allow-older`.
+- If ACTIVE is there but can't be read, or the list or manifests of the set to compare with can't be, `stage` and `activate` need `--allow-older`.
+- A set's name is set- and a number that's padded with zeros to six digits, so set-4 and set-0000004 aren't. Anything else with such a name, even a file or a link, is a damaged set, and so is a set that can't be read.
+- `activate` verifies before it compares, so it never suggests `--allow-older` for a damaged set.
+- `list` prints once it has checked everything, and shows the sets and the star as they are by then. It leaves out a set that was pruned meanwhile, and checks one that was staged meanwhile.
+- `verify --set` has one message for a set that was pruned, earlier or meanwhile, and for one that never existed.
+- If its set is pruned meanwhile, plain `verify` says so on standard error and starts again with the set that's active now, so it may print a second table.
+- `prune` only checks sets from the active one down to the Nth intact one, and doesn't mention damaged ones that stay.
+- A set whose removal fails may already have lost its name. Until what's left of it can be freed, each `prune` that isn't a dry run names that set and removes no other.
+- An N of 2^63 or more is a wrong command line.
