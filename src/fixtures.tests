@@ -34,6 +34,28 @@ pub fn named_export_files(
   [("in/{system}/{name}/data/rows.csv", rows), ("in/{system}/{name}/manifest.json", manifest)]
 }
 
+// A set as it's stored in site/, with a branch and a staffing export from a day in January 2025.
+pub fn stored_set(name: Str, day: Int, staffing_hour: Int = 3) -> Files {
+  var files: Files = [], members = List<Text>()
+  for (system, hour, sequence, read) in [
+    ("branch", 2, day, ""),
+    ("staffing", staffing_hour, 10 * day, "\"branch\": {day - 1}"),
+  ] {
+    export = "01{day.zero_pad(2)}-{hour.zero_pad(2)}00"
+    rows = "{system} up to {sequence}\n"
+    manifest = "\{\"exported_at\": \"2025-01-{day.zero_pad(2)}T{hour.zero_pad(2)}:00:00Z\", "
+      + "\"sequence\": {sequence}, \"read\": \{{read}}, "
+      + "\"files\": \{\"rows.csv\": \"{codec.hex(sha256.sha256(rows))}\"}}\n"
+    checksum = codec.hex(sha256.sha256(manifest))
+    members.push("\"{system}\": \{\"export\": \"{export}\", \"manifest_sha256\": \"{checksum}\"}")
+
+    folder = "site/{name}/exports/{system}/{export}"
+    files += [("{folder}/manifest.json", manifest), ("{folder}/rows.csv", rows)]
+  }
+
+  files + [("site/{name}/set.json", "\{\"systems\": \{{members.join(", ")}}}\n")]
+}
+
 pub type Addition = file | link | pipe | empty_folder | full_folder | unreadable_folder
 
 pub fn add(folder: io.Folder, path: Str, addition: Addition) {

@@ -6,7 +6,7 @@ import zone { Zone }
 import ./inbox
 import ./picker { ExportSet, Histories, Pick }
 import ./preview
-import ./standby
+import ./standby { SetName, Stored }
 
 // Only staging writes anything.
 claim never uses files except [files.read, io.Folder.open_to_edit, io.Folder.lock, standby.stage]
@@ -58,17 +58,22 @@ claim before stage(exports_path, options) {
 
 // Chooses the newest exports that agree with each other, as a recovery set for a standby site.
 type Command =
-  | preview(exports: cli.File)              // show the set that would be staged, and each step back
-  | stage(exports: cli.File, StageOptions)  // show it, copy it, verify it and make it active
-  | verify(standby: cli.File)               // show the active set, and check each of its files
+  | preview(exports: cli.File)                // show what would be staged, and each step back
+  | stage(exports: cli.File, StageOptions)    // show it, copy it, verify it and make it active
+  | verify(standby: cli.File, VerifyOptions)  // show a stored set, and check each of its files
 
 data StageOptions {
   to: cli.File,       // the standby folder, which has to exist
   allow_older: Bool,  // stage the set even if the active one has newer exports or more systems
 }
 
+data VerifyOptions {
+  set: SetName?,  // the set to check, in place of the active one
+}
+
 Command is cli.Cli
 StageOptions is cli.Cli { to as "--to STANDBY" }
+VerifyOptions is cli.Cli { set as "--set NAME" }
 
 table Refusal       | message: LogLine {
   no_consistent_set | "the exports have no consistent set"
@@ -142,7 +147,7 @@ fn stage(exports_path: Path, options: StageOptions) {
 }
 
 // This needs no lock, since a set never changes and the active one's name is replaced in one step.
-fn verify(standby_path: Path) {
+fn verify_active(standby_path: Path) {
   // It only succeeds if the active set was verified, against its own manifests.
   claim if succeeds {
     any standby.load_active(read_from) returned loaded {
@@ -162,11 +167,37 @@ fn verify(standby_path: Path) {
   io.write_stdout("\n{active.name} is intact.\n")
 }
 
+fn verify_stored(standby_path: Path, name: SetName) {
+  claim if succeeds {
+    any io.Folder.open_to_read(path) returned site {
+      path == standby_path and standby.was_found_intact(site, name)
+    }
+  }
+
+  claim never uses Clock
+
+  site = io.Folder.open_to_read(standby_path)
+  {
+    stored = standby.load(site, name)
+    io.write_stdout("Stored set:\n{preview.tabulate(stored.set, local_zone())}")
+    standby.verify(site, name, stored.set)
+  } catch e {
+    // This comes last, since the set may be removed while it's being read.
+    if not site.exists(name) { fail standby.NoSuchSet { name } }
+    fail e
+  }
+
+  io.write_stdout("\n{name} is intact.\n")
+}
+
 fn run(command: Command) {
   match command {
     :preview(exports) => _ = choose_and_preview(io.Folder.open_to_read(exports.path()))
     :stage(exports, options) => stage(exports.path(), options)
-    :verify(site) => verify(site.path())
+    :verify(site, options) => match options.set {
+      some(name) => verify_stored(site.path(), name)
+      none => verify_active(site.path())
+    }
   }
 }
 

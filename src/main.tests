@@ -7,7 +7,7 @@ import server/scenarios {
   CommandResult, check_all_or_nothing, check_concurrent, main_host, read_file, remove_file,
   run_command, set_disk_fault, write_file,
 }
-import ./fixtures { Files, export_files, named_export_files }
+import ./fixtures { Files, export_files, named_export_files, stored_set }
 
 fn receive(files: Files) {
   for (path, text) in files { write_file(path, text) }
@@ -798,5 +798,70 @@ test "an export that's overwritten during a run doesn't spoil the active set" wi
 
     active = if staged.exit_code == 0 { "set-000002" } else { "set-000001" }
     expect run_command("verify site").stdout.ends_with("{active} is intact.\n")
+  })
+}
+
+// Five days' sets. The third has an added file, and the fifth, which is active, a garbled one.
+fn five_days() -> Files {
+  stored_set("set-000001", 1)
+    + stored_set("set-000002", 2, staffing_hour: 1)
+    + stored_set("set-000003", 3)
+    + stored_set("set-000004", 4)
+    + stored_set("set-000005", 5)
+    + [
+      (added_file, "extra\n"),
+      (garbled_file, "garbled\n"),
+      ("site/ACTIVE", "set-000005\n"),
+      ("site/notes.txt", "Recovery drill in March\n"),
+    ]
+}
+
+const added_file = "site/set-000003/exports/branch/0103-0200/rows2.csv"
+const garbled_file = "site/set-000005/exports/staffing/0105-0300/rows.csv"
+
+fn stored_table(day: Int) -> Text {
+  """
+    Stored set:
+      SYSTEM    EXPORT     SEQUENCE  EXPORTED AT
+      branch    010{day}-0200         {day}  2025-01-0{day} 02:00 +0000
+      staffing  010{day}-0300        {day}0  2025-01-0{day} 03:00 +0000
+
+    """
+}
+
+type BadActive = missing | malformed | names_no_set
+
+fn spoil_active(how: BadActive) {
+  match how {
+    :missing => remove_file("site/ACTIVE")
+    :malformed => write_file("site/ACTIVE", "4\n")
+    :names_no_set => write_file("site/ACTIVE", "set-000009\n")
+  }
+}
+
+test "any stored set can be verified, whatever state ACTIVE is in" with scenarios {
+  with_tool(five_days(), () => {
+    if each(false, true) { spoil_active(each(BadActive.all)) }
+    expect run_command("verify site --set set-000004")
+      == CommandResult { stdout: "{stored_table(4)}\nset-000004 is intact.\n" }
+
+    expect run_command("verify site --set set-000003") == CommandResult {
+      exit_code: 1,
+      stdout: stored_table(3),
+      stderr: "standby: \"{added_file}\" was added to the set\n",
+    }
+  })
+}
+
+test "--set takes the name of a set that's there" with scenarios {
+  with_tool(five_days(), () => {
+    for name in ["4", "../x", "set-4", "set-0000004", "set-000004/", "ACTIVE", "''", ""] {
+      expect run_command("verify site --set {name}").exit_code == 2
+    }
+
+    expect run_command("verify site --set set-000009") == CommandResult {
+      exit_code: 1,
+      stderr: "standby: there is no set-000009: it's gone, or never existed\n",
+    }
   })
 }

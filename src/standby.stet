@@ -9,6 +9,8 @@ const active_file = "ACTIVE"
 const draft = ".unfinished-set"
 const set_prefix = "set-"
 
+pub type SetName = Text where set_number(it) is not none, "must be a set's name, such as set-000004"
+
 pub data Stored { name: Text, set: ExportSet }
 pub data Staged { name: Text, was_copied: Bool }
 
@@ -38,6 +40,12 @@ pub type OutOfNumbers { latest: Size }
 
 pub OutOfNumbers is Shown {
   fn text(self) -> LogLine { "no set can be numbered after {set_name(@latest)}" }
+}
+
+pub data NoSuchSet { name: Text }
+
+pub NoSuchSet is Shown {
+  fn text(self) -> LogLine { "there is no {@name}: it's gone, or never existed" }
 }
 
 // Makes these exports the active set. The caller has to hold the standby folder's lock.
@@ -276,7 +284,14 @@ spec fn was_loaded(standby: io.Folder, stored: Stored) -> Bool {
   }
 }
 
-fn load(standby: io.Folder, name: Str) -> Stored {
+// The set of this name was verified against its own manifests.
+pub spec fn was_found_intact(standby: io.Folder, name: Str) -> Bool {
+  any recovery_set.load(folder) returned set {
+    is_subfolder(folder, standby, name) and was_verified(standby, name, set)
+  }
+}
+
+pub fn load(standby: io.Folder, name: Str) -> Stored {
   Stored { name, set: recovery_set.load(standby.subfolder(name)) }
 }
 
