@@ -8,8 +8,14 @@ import ./picker { ExportSet, Histories, Pick }
 import ./preview
 import ./standby { SetName, Stored }
 
-// Only staging writes anything.
-claim never uses files except [files.read, io.Folder.open_to_edit, io.Folder.lock, standby.stage]
+// Only staging and activating write anything.
+claim never uses files except [
+  files.read,
+  io.Folder.open_to_edit,
+  io.Folder.lock,
+  standby.stage,
+  standby.activate_stored,
+]
 
 // What's staged is the one choice that was made, from the exports that were found, and then shown.
 claim before standby.stage(_, source, set, _) {
@@ -58,9 +64,10 @@ claim before stage(exports_path, options) {
 
 // Chooses the newest exports that agree with each other, as a recovery set for a standby site.
 type Command =
-  | preview(exports: cli.File)                // show what would be staged, and each step back
-  | stage(exports: cli.File, StageOptions)    // show it, copy it, verify it and make it active
-  | verify(standby: cli.File, VerifyOptions)  // show a stored set, and check each of its files
+  | preview(exports: cli.File)                    // show the chosen set, and each step back
+  | stage(exports: cli.File, StageOptions)        // show it, copy it, verify it and make it active
+  | verify(standby: cli.File, VerifyOptions)      // show a stored set, and check all its files
+  | activate(standby: cli.File, ActivateOptions)  // verify a stored set, and make it active
 
 data StageOptions {
   to: cli.File,       // the standby folder, which has to exist
@@ -71,9 +78,15 @@ data VerifyOptions {
   set: SetName?,  // the set to check, in place of the active one
 }
 
+data ActivateOptions {
+  set: SetName,       // the set to make active
+  allow_older: Bool,  // activate it even if the active one has newer exports or more systems
+}
+
 Command is cli.Cli
 StageOptions is cli.Cli { to as "--to STANDBY" }
 VerifyOptions is cli.Cli { set as "--set NAME" }
+ActivateOptions is cli.Cli { set as "--set NAME" }
 
 table Refusal       | message: LogLine {
   no_consistent_set | "the exports have no consistent set"
@@ -178,8 +191,7 @@ fn verify_stored(standby_path: Path, name: SetName) {
 
   site = io.Folder.open_to_read(standby_path)
   {
-    stored = standby.load(site, name)
-    io.write_stdout("Stored set:\n{preview.tabulate(stored.set, local_zone())}")
+    stored = show_stored(site, name)
     standby.verify(site, name, stored.set)
   } catch e {
     // This comes last, since the set may be removed while it's being read.
@@ -190,6 +202,23 @@ fn verify_stored(standby_path: Path, name: SetName) {
   io.write_stdout("\n{name} is intact.\n")
 }
 
+fn show_stored(site: io.Folder, name: SetName) -> Stored {
+  stored = standby.load(site, name)
+  io.write_stdout("Stored set:\n{preview.tabulate(stored.set, local_zone())}")
+  stored
+}
+
+fn activate(standby_path: Path, options: ActivateOptions) {
+  claim never uses Clock.now
+
+  site = io.Folder.open_to_edit(standby_path)
+  _lock = site.lock()
+
+  if not site.exists(options.set) { fail standby.NoSuchSet { name: options.set } }
+  standby.activate_stored(site, show_stored(site, options.set), options.allow_older)
+  io.write_stdout("\n{options.set} was verified, and is active.\n")
+}
+
 fn run(command: Command) {
   match command {
     :preview(exports) => _ = choose_and_preview(io.Folder.open_to_read(exports.path()))
@@ -198,6 +227,7 @@ fn run(command: Command) {
       some(name) => verify_stored(site.path(), name)
       none => verify_active(site.path())
     }
+    :activate(site, options) => activate(site.path(), options)
   }
 }
 

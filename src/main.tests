@@ -854,14 +854,91 @@ test "any stored set can be verified, whatever state ACTIVE is in" with scenario
 }
 
 test "--set takes the name of a set that's there" with scenarios {
+  command = each("verify", "activate")
   with_tool(five_days(), () => {
     for name in ["4", "../x", "set-4", "set-0000004", "set-000004/", "ACTIVE", "''", ""] {
-      expect run_command("verify site --set {name}").exit_code == 2
+      expect run_command("{command} site --set {name}").exit_code == 2
     }
 
-    expect run_command("verify site --set set-000009") == CommandResult {
+    expect run_command("{command} site --set set-000009") == CommandResult {
       exit_code: 1,
       stderr: "standby: there is no set-000009: it's gone, or never existed\n",
     }
   })
+}
+
+const fall_back = "activate site --set set-000004 --allow-older"
+
+test "an earlier set is made active only on request, and nothing else changes" with scenarios {
+  with_tool(five_days(), () => {
+    var expected = files_in("site")
+    expect run_command("activate site --set set-000004") == CommandResult {
+      exit_code: 1,
+      stdout: stored_table(4),
+      stderr: "standby: the active set has a newer export from branch; "
+        + "pass --allow-older to activate anyway\n",
+    }
+
+    expect files_in("site") == expected
+
+    // The second time, it's active already.
+    expected["site/ACTIVE"] = copy "set-000004\n".bytes
+    for command in [fall_back, "activate site --set set-000004"] {
+      expect run_command(command)
+        == CommandResult { stdout: "{stored_table(4)}\nset-000004 was verified, and is active.\n" }
+      expect files_in("site") == expected
+    }
+  })
+}
+
+test "a damaged set is never made active" with scenarios {
+  (day, damage) = each(
+    (3, "\"{added_file}\" was added to the set"),
+    (5, "\"{garbled_file}\" doesn't match its checksum"),
+  )
+  with_tool(five_days(), () => {
+    before = files_in("site")
+    expect run_command("activate site --set set-00000{day} {each("", "--allow-older")}")
+      == CommandResult { exit_code: 1, stdout: stored_table(day), stderr: "standby: {damage}\n" }
+    expect files_in("site") == before
+  })
+}
+
+test "without a good ACTIVE, activate needs --allow-older where stage does" with scenarios {
+  (how, day) = (each(BadActive.all), each(4, 5, 6))
+  with_tool(five_days() + stored_set("set-000000", day), () => {
+    spoil_active(how)
+    activated = run_command("activate site --set set-000000")
+    if how is :missing and day >= 5 {
+      expect activated.exit_code == 0
+    } else {
+      expect activated.exit_code == 1 and activated.stderr.contains("--allow-older")
+      expect run_command("activate --allow-older --set set-000000 site").exit_code == 0
+    }
+
+    expect read_file("site/ACTIVE") == "set-000000\n"
+  })
+}
+
+test "a stored set that lacks a system is made active only on request" with scenarios {
+  with_tool(night_site() + stored_set("set-000002", 2), () => {
+    write_file("site/ACTIVE", "set-000002\n")
+    expect run_command("activate site --set set-000001").stderr
+      .starts_with("standby: the active set has staffing, but the chosen set doesn't;")
+    expect run_command("activate site --set set-000001 --allow-older").exit_code == 0
+  })
+}
+
+test "stage moves forward again after a fall back" with scenarios {
+  with_update_due(() => {
+    expect run_command(stage_command).exit_code == 0
+    expect run_command("activate site --set set-000001 --allow-older").exit_code == 0
+    expect run_command(stage_command).stdout
+      .ends_with("set-000002 already holds this set, was verified, and is active.\n")
+  })
+}
+
+test "whatever fails during a fall back, one of the two sets is active" with scenarios {
+  set_time_limit(300s)
+  with_tool(five_days(), () => check_all_or_nothing(fall_back, reads: ["verify site"]))
 }

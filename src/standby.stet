@@ -20,11 +20,13 @@ pub table Baseline | title: LogLine {
   latest           | "ACTIVE is missing, and the latest set"
 }
 
-pub type Refusal = setback(Baseline, Setback) | cannot_compare(Baseline, cause: LogLine)
+pub type Action = stage | activate
+pub type Objection = setback(Baseline, Setback) | cannot_compare(Baseline, cause: LogLine)
+pub type Refusal { action: Action, objection: Objection }
 
 pub Refusal is Shown {
   fn text(self) -> LogLine {
-    reason: LogLine = match self {
+    reason: LogLine = match @objection {
       :setback(baseline, :loses_system(system)) =>
         "{baseline.title} has {system}, but the chosen set doesn't"
       :setback(baseline, :older_export(system)) =>
@@ -32,7 +34,7 @@ pub Refusal is Shown {
       :cannot_compare(baseline, cause) => "{baseline.title} can't be read to compare with ({cause})"
     }
 
-    "{reason}; pass --allow-older to stage anyway"
+    "{reason}; pass --allow-older to {@action.name} anyway"
   }
 }
 
@@ -82,7 +84,7 @@ pub fn stage(standby: io.Folder, inbox: io.Folder, set: ExportSet, allow_older: 
   // Stored sets aren't judged by the clock, which may be wrong after a power cut.
   claim Clock.now never called
 
-  if not allow_older { refuse_setback(standby, set) }
+  if not allow_older { refuse_setback(standby, set, :stage) }
   standby.remove_tree(draft)  // A run that was killed leaves one.
 
   // The latest set may be from a run that stopped just short of activating it.
@@ -94,22 +96,46 @@ pub fn stage(standby: io.Folder, inbox: io.Folder, set: ExportSet, allow_older: 
   Staged { name, was_copied: not is_there }
 }
 
+// Makes a set that's already stored the active one. The caller has to hold the lock.
+pub fn activate_stored(standby: io.Folder, stored: Stored, allow_older: Bool) {
+  claim before activate(folder, name) {
+    folder.name == standby.name
+      and name == stored.name
+      and was_verified(standby, name, stored.set)
+      and (allow_older or was_found_to_keep_up(standby, stored.set))
+  }
+
+  claim if succeeds { activate returned _ }
+
+  // So a refusal changes nothing.
+  claim never uses files except [files.read, activate]
+
+  // This comes first, so that --allow-older isn't suggested for a damaged set.
+  verify(standby, stored.name, stored.set)
+  if not allow_older { refuse_setback(standby, stored.set, :activate) }
+  activate(standby, stored.name)
+}
+
 // Exports that were deleted, or a share that isn't mounted, can make the best set a worse one than
 // the standby site already has.
-fn refuse_setback(standby: io.Folder, set: ExportSet) {
+fn refuse_setback(standby: io.Folder, set: ExportSet, action: Action) {
   claim if succeeds { was_found_to_keep_up(standby, set) }
 
-  active = load_active(standby) catch e { fail Refusal.cannot_compare(:active, "{e}") }
+  if find_objection(standby, set) is some(objection) { fail Refusal { action, objection } }
+}
+
+fn find_objection(standby: io.Folder, set: ExportSet) -> Objection? {
+  active = load_active(standby) catch e { return :cannot_compare(:active, "{e}") }
 
   // ACTIVE may have been lost, or the first run may have stopped just short of writing it.
   (baseline, held) = if active is some(stored) {
     (Baseline.active, stored)
   } else {
-    latest = load_latest(standby) catch e { fail Refusal.cannot_compare(:latest, "{e}") }
-    (Baseline.latest, latest else return)
+    latest = load_latest(standby) catch e { return :cannot_compare(:latest, "{e}") }
+    (Baseline.latest, try latest)
   }
 
-  if setback.find(set, held.set) is some(found) { fail Refusal.setback(baseline, found) }
+  :setback(baseline, try setback.find(set, held.set))
 }
 
 // The set keeps up with the active one, or else with the latest, or there's no set at all.
