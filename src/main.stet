@@ -4,6 +4,7 @@ import io
 import system
 import zone { Zone }
 import ./inbox
+import ./listing
 import ./picker { ExportSet, Histories, Pick }
 import ./preview
 import ./standby { SetName, Stored }
@@ -66,6 +67,7 @@ claim before stage(exports_path, options) {
 type Command =
   | preview(exports: cli.File)                    // show the chosen set, and each step back
   | stage(exports: cli.File, StageOptions)        // show it, copy it, verify it and make it active
+  | list(standby: cli.File)                       // check every stored set, and list them
   | verify(standby: cli.File, VerifyOptions)      // show a stored set, and check all its files
   | activate(standby: cli.File, ActivateOptions)  // verify a stored set, and make it active
 
@@ -91,11 +93,16 @@ ActivateOptions is cli.Cli { set as "--set NAME" }
 table Refusal       | message: LogLine {
   no_consistent_set | "the exports have no consistent set"
   nested_folders    | "the exports folder and the standby folder can't be inside one another"
-  no_active_set     | "the standby folder has no active set"
 }
 
 Refusal is Shown {
   fn text(self) -> LogLine { @message }
+}
+
+type NoIntactActiveSet { reason: LogLine }
+
+NoIntactActiveSet is Shown {
+  fn text(self) -> LogLine { @reason }
 }
 
 // Times are printed with their offset, so UTC is still right if the zone is unknown.
@@ -159,6 +166,19 @@ fn stage(exports_path: Path, options: StageOptions) {
   io.write_stdout("\n{staged.name} {how}, and is active.\n")
 }
 
+fn list(standby_path: Path) {
+  claim never uses Clock
+  claim never uses files except [files.read]
+
+  found = listing.survey(io.Folder.open_to_read(standby_path))
+  io.write_stdout(preview.list(found, local_zone()))
+  for name, condition in found.sets {
+    if condition is :damaged(reason) { Log.line("standby: {name} is damaged: {reason}") }
+  }
+
+  if found.problem() is some(reason) { fail NoIntactActiveSet { reason } }
+}
+
 // This needs no lock, since a set never changes and the active one's name is replaced in one step.
 fn verify_active(standby_path: Path) {
   // It only succeeds if the active set was verified, against its own manifests.
@@ -174,7 +194,7 @@ fn verify_active(standby_path: Path) {
   claim never uses Clock
 
   site = io.Folder.open_to_read(standby_path)
-  active = standby.load_active(site) else fail Refusal.no_active_set
+  active = standby.load_active(site) else fail standby.NoActiveSet {}
   io.write_stdout("Active set:\n{preview.tabulate(active.set, local_zone())}")
   standby.verify(site, active.name, active.set)
   io.write_stdout("\n{active.name} is intact.\n")
@@ -223,6 +243,7 @@ fn run(command: Command) {
   match command {
     :preview(exports) => _ = choose_and_preview(io.Folder.open_to_read(exports.path()))
     :stage(exports, options) => stage(exports.path(), options)
+    :list(site) => list(site.path())
     :verify(site, options) => match options.set {
       some(name) => verify_stored(site.path(), name)
       none => verify_active(site.path())

@@ -7,7 +7,7 @@ import server/scenarios {
   CommandResult, check_all_or_nothing, check_concurrent, main_host, read_file, remove_file,
   run_command, set_disk_fault, write_file,
 }
-import ./fixtures { Files, export_files, named_export_files, stored_set }
+import ./fixtures { Addition, Files, export_files, named_export_files, stored_set }
 
 fn receive(files: Files) {
   for (path, text) in files { write_file(path, text) }
@@ -192,6 +192,18 @@ fn with_update_due(scene: fn()) {
 
 fn files_in(folder: Str) -> Map<Text, List<u8>> {
   main_host().edit_disk(disk => disk.files.filter((path, _) => path.starts_with("{folder}/")))
+}
+
+fn add(path: Str, addition: Addition) {
+  main_host().run_function(() => fixtures.add(io.Folder.open_to_edit("."), path, addition))
+}
+
+fn add_link(path: Str, target: Str) {
+  main_host().edit_disk(disk => {
+    with Fs, Disk, FileInfo, FileControl = edit disk {
+      file_details.make_symlink_below(io.Folder.open_to_edit("."), path, target)
+    }
+  })
 }
 
 fn set_mode(path: Str, mode: Int) {
@@ -941,4 +953,83 @@ test "stage moves forward again after a fall back" with scenarios {
 test "whatever fails during a fall back, one of the two sets is active" with scenarios {
   set_time_limit(300s)
   with_tool(five_days(), () => check_all_or_nothing(fall_back, reads: ["verify site"]))
+}
+
+const five_days_list = """
+  * set-000005  damaged
+    set-000004  intact   oldest export 2025-01-04 02:00 +0000
+    set-000003  damaged
+    set-000002  intact   oldest export 2025-01-02 01:00 +0000
+    set-000001  intact   oldest export 2025-01-01 02:00 +0000
+
+  """
+
+const five_days_damage = """
+  standby: set-000005 is damaged: "{garbled_file}" doesn't match its checksum
+  standby: set-000003 is damaged: "{added_file}" was added to the set
+
+  """
+
+test "list checks every set, and succeeds if the active one is intact" with scenarios {
+  with_tool(five_days(), () => {
+    expect run_command("list site") == CommandResult {
+      exit_code: 1,
+      stdout: five_days_list,
+      stderr: "{five_days_damage}standby: the active set, set-000005, is damaged\n",
+    }
+
+    expect run_command(fall_back).exit_code == 0
+    expect run_command("list site") == CommandResult {
+      stdout: five_days_list.replace("*", " ").replace("  set-000004", "* set-000004"),
+      stderr: five_days_damage,
+    }
+  })
+}
+
+test "without a good ACTIVE, the sets are still listed" with scenarios {
+  how = each(BadActive.all)
+  problem = match how {
+    :missing => "the standby folder has no active set"
+    :malformed => "\"site/ACTIVE\" is damaged"
+    :names_no_set => "the active set, set-000009, is missing"
+  }
+
+  with_tool(five_days(), () => {
+    spoil_active(how)
+    expect run_command("list site") == CommandResult {
+      exit_code: 1,
+      stdout: five_days_list.replace("*", " "),
+      stderr: "{five_days_damage}standby: {problem}\n",
+    }
+  })
+}
+
+test "other names aren't listed" with scenarios {
+  with_tool(stored_set("set-1", 1) + stored_set(".unfinished-set", 2), () => {
+    expect run_command("list site") == CommandResult {
+      exit_code: 1,
+      stdout: "There are no sets.\n",
+      stderr: "standby: the standby folder has no active set\n",
+    }
+  })
+}
+
+test "anything else with a set's name is a damaged set" with scenarios {
+  with_tool(stored_set("set-999999", 1) + [("site/ACTIVE", "set-999999\n")], () => {
+    if each(false, true) {
+      add("site/set-1000000", each(Addition.all))
+    } else {
+      add_link("site/set-1000000", "set-999999")
+    }
+
+    listed = run_command("list site")
+    expect listed.stdout
+      == "  set-1000000  damaged\n* set-999999  intact   oldest export 2025-01-01 02:00 +0000\n"
+    expect listed.exit_code == 0 and listed.stderr.starts_with("standby: set-1000000 is damaged: ")
+
+    for command in ["verify site", "activate site --allow-older"] {
+      refused = run_command("{command} --set set-1000000")
+      expect refused.exit_code == 1 and refused.stderr.contains("site/set-1000000")
+    }
+  })
 }

@@ -1,7 +1,8 @@
-// Words the picker's choice for a person.
+// Words the picker's choice, and the stored sets, for a person.
 import printf
 import unicode
 import zone { Zone }
+import ./listing { Listing }
 import ./picker { ExportSet, Pick, StepBack }
 
 pub fn describe(picked: Pick, arriving: [Text], local: Zone) -> Text {
@@ -30,13 +31,31 @@ fn explain(step: StepBack) -> Text {
 pub fn tabulate(set: ExportSet, local: Zone) -> Text {
   var rows: List<List<Text>> = [["SYSTEM", "EXPORT", "SEQUENCE", "EXPORTED AT"]]
   for system, export in set {
-    exported_at = local.format("%Y-%m-%d %H:%M %z", export.exported_at)
-    rows.push([system, export.name, "{export.sequence}", exported_at])
+    rows.push([system, export.name, "{export.sequence}", format_time(export.exported_at, local)])
   }
 
   formatted = unicode.format_table(rows, [:left, :left, :right])
   formatted.lines().map(row => line("  {row}")).join("")
 }
+
+pub fn list(found: Listing, local: Zone) -> Text {
+  if found.sets.is_empty() { return line("There are no sets.") }
+
+  var lines = ""
+  for name, condition in found.sets {
+    mark = if found.active.name() == name { "*" } else { " " }
+    verdict = match condition {
+      :intact(oldest) => "intact   oldest export {format_time(oldest, local)}"
+      :damaged(_) => "damaged"
+    }
+
+    lines += line("{mark} {name}  {verdict}")
+  }
+
+  lines
+}
+
+fn format_time(time: Moment, local: Zone) -> Text { local.format("%Y-%m-%d %H:%M %z", time) }
 
 fn section(heading: Str, items: [Text]) -> Text {
   if items.is_empty() { return "" }

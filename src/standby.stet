@@ -44,6 +44,12 @@ pub OutOfNumbers is Shown {
   fn text(self) -> LogLine { "no set can be numbered after {set_name(@latest)}" }
 }
 
+pub data NoActiveSet {}
+
+pub NoActiveSet is Shown {
+  fn text(self) -> LogLine { "the standby folder has no active set" }
+}
+
 pub data NoSuchSet { name: Text }
 
 pub NoSuchSet is Shown {
@@ -153,7 +159,7 @@ spec fn was_found_to_keep_up(standby: io.Folder, set: ExportSet) -> Bool {
 }
 
 // Only a Size can be read back by set_number.
-fn set_name(number: Size) -> Text { "{set_prefix}{number.zero_pad(6)}" }
+pub fn set_name(number: Size) -> Text { "{set_prefix}{number.zero_pad(6)}" }
 
 fn set_number(name: Str) -> Size? {
   digits = try name.strip_prefix(set_prefix)
@@ -163,6 +169,11 @@ fn set_number(name: Str) -> Size? {
 
 // Only a folder that someone else named could use up the numbers.
 fn number_after(latest: Size) -> Size { Size.of(latest + 1) else fail OutOfNumbers { latest } }
+
+// Returns the numbers of all that has a set's name, lowest first.
+pub fn set_numbers(standby: io.Folder) -> List<Size> {
+  standby.list_names().filter_map(name => set_number(name)).sorted()
+}
 
 // Returns 0 if there are no sets.
 fn latest_number(standby: io.Folder) -> Size {
@@ -174,7 +185,7 @@ fn latest_number(standby: io.Folder) -> Size {
     }
   }
 
-  standby.list_names().filter_map(name => set_number(name)).max() else 0
+  set_numbers(standby).max() else 0
 }
 
 fn is_intact_copy(standby: io.Folder, name: Str, set: ExportSet) -> Bool {
@@ -268,6 +279,15 @@ pub fn verify(standby: io.Folder, name: Str, set: ExportSet) {
   recovery_set.verify(standby.subfolder(name), set)
 }
 
+// Fails unless the set is intact.
+pub fn load_verified(standby: io.Folder, name: Str) -> ExportSet {
+  claim if succeeds { was_found_intact(standby, name) }
+
+  stored = load(standby, name)
+  verify(standby, name, stored.set)
+  stored.set
+}
+
 pub fn load_active(standby: io.Folder) -> Stored? {
   // No other failure to read ACTIVE is taken to mean that there's no active set.
   claim if succeeds and result is none {
@@ -281,13 +301,13 @@ pub fn load_active(standby: io.Folder) -> Stored? {
     }
   }
 
-  text = standby.read_text(active_file) catch io.Error { reason: :missing, .. } { return none }
-  name = text.trim()
-  if set_number(name) is none {
-    fail recovery_set.Damage.malformed(standby.name_of(active_file))
-  }
+  load(standby, try active_name(standby))
+}
 
-  load(standby, name)
+// Returns none if ACTIVE is missing.
+pub fn active_name(standby: io.Folder) -> SetName? {
+  text = standby.read_text(active_file) catch io.Error { reason: :missing, .. } { return none }
+  SetName.of(text.trim()) else fail recovery_set.Damage.malformed(standby.name_of(active_file))
 }
 
 fn load_latest(standby: io.Folder) -> Stored? {

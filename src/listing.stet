@@ -1,0 +1,58 @@
+// Checks every set in the standby folder, while other commands may be changing it.
+import io
+import ./standby { set_name }
+
+pub type Condition = intact(oldest_export: Moment) | damaged(reason: LogLine)
+pub type Active = named(Text) | unknown(reason: LogLine)
+
+pub data Listing {
+  active: Active,
+  sets: Map<Text, Condition>,  // The highest number comes first.
+}
+
+// This takes no lock, so it goes on until the folder looks the same as it did before the checks. A
+// number is never used again, so a set that's still there then wasn't pruned during its own check.
+pub fn survey(site: io.Folder) -> Listing {
+  var checked = Map<Size, Condition>()
+  loop {
+    active = find_active(site)
+    numbers = standby.set_numbers(site)
+    var sets = Map<Text, Condition>()
+    for number in reverse numbers {
+      if not checked.has(number) { checked[number] = condition_of(site, set_name(number)) }
+      sets[set_name(number)] = checked[number]
+    }
+
+    if find_active(site).name() == active.name() and standby.set_numbers(site) == numbers {
+      return Listing { active, sets }
+    }
+  }
+}
+
+fn find_active(site: io.Folder) -> Active {
+  name = standby.active_name(site) catch e { return :unknown("{e}") }
+  if name is some(found) { :named(found) } else { :unknown("{standby.NoActiveSet {}}") }
+}
+
+pub fn Active.name(self) -> Str? {
+  if self is :named(name) { name } else { none }
+}
+
+fn condition_of(site: io.Folder, name: Str) -> Condition {
+  set = standby.load_verified(site, name) catch e { return :damaged("{e}") }
+  :intact(set.map((_, export) => export.exported_at).min() else panic("a set is never empty"))
+}
+
+// Says why there's no intact active set, or returns none if there is one.
+pub fn Listing.problem(self) -> LogLine? {
+  name = match @active {
+    :named(name) => name
+    :unknown(reason) => return reason
+  }
+
+  match @sets.get(name) {
+    some(:intact(_)) => none
+    some(:damaged(_)) => "the active set, {name}, is damaged"
+    none => "the active set, {name}, is missing"
+  }
+}
