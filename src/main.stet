@@ -7,15 +7,19 @@ import ./inbox
 import ./listing
 import ./picker { ExportSet, Histories, Pick }
 import ./preview
+import ./pruning
 import ./standby { SetName, Stored }
 
-// Only staging and activating write anything.
+// Only staging, activating and pruning write anything.
 claim never uses files except [
   files.read,
   io.Folder.open_to_edit,
   io.Folder.lock,
   standby.stage,
   standby.activate_stored,
+  standby.sync_active,
+  pruning.free_leftovers,
+  pruning.remove,
 ]
 
 // What's staged is the one choice that was made, from the exports that were found, and then shown.
@@ -70,6 +74,7 @@ type Command =
   | list(standby: cli.File)                       // check every stored set, and list them
   | verify(standby: cli.File, VerifyOptions)      // show a stored set, and check all its files
   | activate(standby: cli.File, ActivateOptions)  // verify a stored set, and make it active
+  | prune(standby: cli.File, PruneOptions)        // remove old sets
 
 data StageOptions {
   to: cli.File,       // the standby folder, which has to exist
@@ -85,10 +90,16 @@ data ActivateOptions {
   allow_older: Bool,  // activate it even if the active one has newer exports or more systems
 }
 
+data PruneOptions {
+  keep: pruning.Keep,  // how many intact sets to keep, counting down from the active one
+  dry_run: Bool,       // say which sets would be removed, and change nothing
+}
+
 Command is cli.Cli
 StageOptions is cli.Cli { to as "--to STANDBY" }
 VerifyOptions is cli.Cli { set as "--set NAME" }
 ActivateOptions is cli.Cli { set as "--set NAME" }
+PruneOptions is cli.Cli { keep as "--keep N" }
 
 table Refusal       | message: LogLine {
   no_consistent_set | "the exports have no consistent set"
@@ -239,6 +250,29 @@ fn activate(standby_path: Path, options: ActivateOptions) {
   io.write_stdout("\n{options.set} was verified, and is active.\n")
 }
 
+fn prune(standby_path: Path, options: PruneOptions) {
+  claim never uses Clock.now
+
+  site = io.Folder.open_to_edit(standby_path)
+  _lock = site.lock()
+
+  unneeded = pruning.find_unneeded(site, options.keep)
+  if options.dry_run {
+    for number in unneeded {
+      io.write_stdout("{standby.set_name(number)} would be removed.\n")
+    }
+  } else {
+    standby.sync_active(site)  // Or a power cut could make it name a set that has been removed.
+    pruning.free_leftovers(site)
+    for number in unneeded {
+      pruning.remove(site, number)
+      io.write_stdout("{standby.set_name(number)} was removed.\n")
+    }
+  }
+
+  if unneeded.is_empty() { io.write_stdout("Nothing to remove.\n") }
+}
+
 fn run(command: Command) {
   match command {
     :preview(exports) => _ = choose_and_preview(io.Folder.open_to_read(exports.path()))
@@ -249,6 +283,7 @@ fn run(command: Command) {
       none => verify_active(site.path())
     }
     :activate(site, options) => activate(site.path(), options)
+    :prune(site, options) => prune(site.path(), options)
   }
 }
 

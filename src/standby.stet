@@ -161,7 +161,7 @@ spec fn was_found_to_keep_up(standby: io.Folder, set: ExportSet) -> Bool {
 // Only a Size can be read back by set_number.
 pub fn set_name(number: Size) -> Text { "{set_prefix}{number.zero_pad(6)}" }
 
-fn set_number(name: Str) -> Size? {
+pub fn set_number(name: Str) -> Size? {
   digits = try name.strip_prefix(set_prefix)
   number = try Size.of(try digits.to_int())
   if set_name(number) == name { number } else { none }
@@ -359,4 +359,12 @@ fn activate(standby: io.Folder, name: Str) {
 
   standby.sync()  // The run that named this set may have been killed before the name was on disk.
   standby.save(active_file, "{name}\n")
+}
+
+// Whoever last wrote ACTIVE may have stopped before it was on disk.
+pub fn sync_active(standby: io.Folder) {
+  claim never uses files except [io.Folder.sync]
+
+  standby.sync(active_file)
+  standby.sync()
 }
