@@ -190,25 +190,30 @@ fn list(standby_path: Path) {
   if found.problem() is some(reason) { fail NoIntactActiveSet { reason } }
 }
 
-// This needs no lock, since a set never changes and the active one's name is replaced in one step.
+// This takes no lock, so it starts again if its set is replaced and then pruned.
 fn verify_active(standby_path: Path) {
   // It only succeeds if the active set was verified, against its own manifests.
   claim if succeeds {
-    any standby.load_active(read_from) returned loaded {
-      loaded is some(stored) and any standby.verify(checked, name, set) returned _ {
-        checked.name == read_from.name and name == stored.name and identical(set, stored.set)
-      }
-    }
+    last standby.active_name(site) returned active
+      and active is some(name)
+      and standby.was_found_intact(site, name)
   }
 
   // The clock may be wrong after a power cut.
   claim never uses Clock
 
   site = io.Folder.open_to_read(standby_path)
-  active = standby.load_active(site) else fail standby.NoActiveSet {}
-  io.write_stdout("Active set:\n{preview.tabulate(active.set, local_zone())}")
-  standby.verify(site, active.name, active.set)
-  io.write_stdout("\n{active.name} is intact.\n")
+  loop {
+    name = standby.active_name(site) else fail standby.NoActiveSet {}
+    standby.verify(site, name, show("Active set:", site, name).set) catch e {
+      if not standby.is_gone(site, name) or standby.active_name(site) == name { fail e }
+      Log.line("standby: {name} is gone, so checking the set that's active now")
+      continue
+    }
+
+    io.write_stdout("\n{name} is intact.\n")
+    return
+  }
 }
 
 fn verify_stored(standby_path: Path, name: SetName) {
@@ -221,21 +226,18 @@ fn verify_stored(standby_path: Path, name: SetName) {
   claim never uses Clock
 
   site = io.Folder.open_to_read(standby_path)
-  {
-    stored = show_stored(site, name)
-    standby.verify(site, name, stored.set)
-  } catch e {
+  standby.verify(site, name, show("Stored set:", site, name).set) catch e {
     // This comes last, since the set may be removed while it's being read.
-    if not site.exists(name) { fail standby.NoSuchSet { name } }
+    if standby.is_gone(site, name) { fail standby.NoSuchSet { name } }
     fail e
   }
 
   io.write_stdout("\n{name} is intact.\n")
 }
 
-fn show_stored(site: io.Folder, name: SetName) -> Stored {
+fn show(heading: Str, site: io.Folder, name: SetName) -> Stored {
   stored = standby.load(site, name)
-  io.write_stdout("Stored set:\n{preview.tabulate(stored.set, local_zone())}")
+  io.write_stdout("{heading}\n{preview.tabulate(stored.set, local_zone())}")
   stored
 }
 
@@ -245,8 +247,8 @@ fn activate(standby_path: Path, options: ActivateOptions) {
   site = io.Folder.open_to_edit(standby_path)
   _lock = site.lock()
 
-  if not site.exists(options.set) { fail standby.NoSuchSet { name: options.set } }
-  standby.activate_stored(site, show_stored(site, options.set), options.allow_older)
+  if standby.is_gone(site, options.set) { fail standby.NoSuchSet { name: options.set } }
+  standby.activate_stored(site, show("Stored set:", site, options.set), options.allow_older)
   io.write_stdout("\n{options.set} was verified, and is active.\n")
 }
 

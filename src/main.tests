@@ -1146,3 +1146,114 @@ test "a leftover is freed silently, even with nothing to remove, but not by a dr
     expect not names_in_site().has(".removing-set-000001")
   })
 }
+
+test "verify fails if ACTIVE names a set that isn't there" with scenarios {
+  with_tool(three_days(), () => {
+    spoil_active(:names_no_set)
+    expect run_command("verify site") == CommandResult {
+      exit_code: 1,
+      stderr: "standby: \"site/set-000009\": no such file or folder\n",
+    }
+  })
+}
+
+// Pauses a command at each of its file operations in turn, and meanwhile replaces set-000001 with
+// set-000002 and prunes it. Then calls `judge` with how the command ended.
+fn with_set_pruned_during(command: Str, judge: fn(CommandResult)) {
+  last_operation = 100
+  with_tool(night_site() + export_files("branch", 9), () => {
+    operation = each(1..=last_operation)
+    (ended, pruned) = sim.pause_at_file_operation(
+      operation,
+      1m,
+      () => run_command(command),
+      _ => {
+        expect run_command(stage_command).exit_code == 0
+        expect run_command(prune_command) == CommandResult { stdout: "set-000001 was removed.\n" }
+      },
+    )
+    if operation == last_operation { expect pruned is none }  // So none was left out.
+
+    judge(ended)
+  })
+}
+
+test "list leaves out a set that's pruned meanwhile" with scenarios {
+  set_time_limit(300s)
+  with_set_pruned_during("list site", listed => {
+    expect listed.exit_code == 0 and listed.stderr == ""
+    expect listed.stdout is "* set-000001  intact   oldest export 2025-01-05 02:00 +0000\n"
+      | "* set-000002  intact   oldest export 2027-01-07 00:09 +0000\n"
+  })
+}
+
+test "verify --set says that a set which is pruned meanwhile is gone" with scenarios {
+  set_time_limit(300s)
+  with_set_pruned_during("verify site --set set-000001", verified => {
+    if verified.exit_code == 0 {
+      expect verified
+        == CommandResult { stdout: "Stored set:\n{night_table}\nset-000001 is intact.\n" }
+    } else {
+      expect verified.exit_code == 1
+      expect verified.stderr == "standby: there is no set-000001: it's gone, or never existed\n"
+    }
+  })
+}
+
+test "verify moves on from a set that's pruned meanwhile" with scenarios {
+  set_time_limit(300s)
+  with_set_pruned_during("verify site", verified => {
+    expect verified.exit_code == 0 and verified.stdout.ends_with(" is intact.\n")
+    if verified.stderr != "" {
+      expect verified.stderr
+        == "standby: set-000001 is gone, so checking the set that's active now\n"
+      expect verified.stdout.ends_with("2027-01-07 00:09 +0000\n\nset-000002 is intact.\n")
+    }
+  })
+}
+
+test "list and verify don't wait for prune, or see a set that it has partly removed"
+    with scenarios {
+  set_time_limit(300s)
+  last_operation = 200
+  with_tool(night_site() + export_files("branch", 9), () => {
+    expect run_command(stage_command).exit_code == 0
+
+    operation = each(1..=last_operation)
+    (pruned, looked) = sim.pause_at_file_operation(
+      operation,
+      1h,
+      () => run_command(prune_command),
+      _ => {
+        (started, before) = (Clock.monotonic(), files_in("site"))
+        for command in ["list site", "verify site"] {
+          ended = run_command(command)
+          expect ended.exit_code == 0 and ended.stderr == ""
+        }
+
+        expect Clock.monotonic() - started < 1m and files_in("site") == before
+      },
+    )
+    if operation == last_operation { expect looked is none }  // So none was left out.
+
+    expect pruned.exit_code == 0
+  })
+}
+
+test "stage, activate and prune take turns" with scenarios {
+  set_time_limit(300s)
+  activate_first = "activate site --set set-000001 --allow-older"
+  (first, second) = each(
+    (prune_command, activate_first),
+    (activate_first, prune_command),
+    (prune_command, prune_command),
+    (prune_command, stage_command),
+    (stage_command, prune_command),
+    ("activate site --set set-000002", stage_command),
+  )
+  with_tool(night_site() + export_files("branch", 8), () => {
+    expect run_command(stage_command).exit_code == 0
+    receive(export_files("branch", 9))
+    check_concurrent(first, second, reads: ["list site"])
+  })
+}

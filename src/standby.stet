@@ -279,6 +279,11 @@ pub fn verify(standby: io.Folder, name: Str, set: ExportSet) {
   recovery_set.verify(standby.subfolder(name), set)
 }
 
+// A name that can't be looked up may still be there, and reading its set then says what's wrong.
+pub fn is_gone(standby: io.Folder, name: Str) -> Bool {
+  not (standby.exists(name) catch _ { true })
+}
+
 // Fails unless the set is intact.
 pub fn load_verified(standby: io.Folder, name: Str) -> ExportSet {
   claim if succeeds { was_found_intact(standby, name) }
@@ -306,6 +311,12 @@ pub fn load_active(standby: io.Folder) -> Stored? {
 
 // Returns none if ACTIVE is missing.
 pub fn active_name(standby: io.Folder) -> SetName? {
+  claim if succeeds and result is some(name) {
+    any io.Folder.read_text(folder, path, _) returned contents {
+      folder.name == standby.name and path == active_file and contents.trim() == name
+    }
+  }
+
   text = standby.read_text(active_file) catch io.Error { reason: :missing, .. } { return none }
   SetName.of(text.trim()) else fail recovery_set.Damage.malformed(standby.name_of(active_file))
 }
