@@ -1257,3 +1257,43 @@ test "stage, activate and prune take turns" with scenarios {
     check_concurrent(first, second, reads: ["list site"])
   })
 }
+
+// What was left unsynced, by a run that was killed or by an editor.
+type Unsynced = nothing | removal | name_of_active | contents_of_active
+
+fn leave_unsynced(what: Unsynced) {
+  if what is :name_of_active | :contents_of_active { write_file("site/ACTIVE", "set-000001\n") }
+  if what is :name_of_active { write_file("site/next", "set-000003\n") }
+
+  main_host().run_function(() => match what {
+    :nothing => {}
+    :removal => io.rename("site/set-000001", "site/.removing-set-000001", durable: false)
+    :name_of_active => io.rename("site/next", "site/ACTIVE", durable: false)
+    :contents_of_active => io.open_to_write("site/ACTIVE").write_at(0, "set-000003\n")
+  })
+}
+
+test "whatever fails during prune, each named set is whole, and the next run finishes"
+    with scenarios {
+  set_time_limit(600s)
+  with_tool(three_days(), () => {
+    leave_unsynced(each(Unsynced.all))
+    pruned = simulate(() => run_command(prune_command))
+
+    // After a kill, the simulation may cut the power once the first of these has ended.
+    for _ in 0..2 {
+      listed = run_command("list site")
+      expect listed.exit_code == 0 and listed.stderr == ""
+      for line in pruned.stdout.lines() { expect not listed.stdout.contains(line.cut(' ').0) }
+    }
+
+    if pruned.exit_code != 0 { expect run_command(prune_command).exit_code == 0 }
+    scenarios.power_loss()
+    if read_file("site/ACTIVE") == "set-000001\n" {
+      // The power failed before prune had synced ACTIVE.
+      expect three_days().all(((path, text)) => path == "site/ACTIVE" or read_file(path) == text)
+    } else {
+      expect names_in_site() == ["ACTIVE", "set-000003"]
+    }
+  })
+}
