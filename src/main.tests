@@ -1297,3 +1297,92 @@ test "whatever fails during prune, each named set is whole, and the next run fin
     }
   })
 }
+
+// A model of the ticket's words, for a site whose sets are activated, damaged and pruned.
+type Number = Int where 1 <= it <= 6
+data Held { day: Small, is_damaged: Bool }
+type Holdings = List<Held> where 1 <= it.size <= 6
+type Step = activate(Number, allow_older: Bool) | prune(keep: Small, dry_run: Bool) | damage(Number)
+data Site { sets: Map<Int, Held>, active: Int }
+
+fn numbered(number: Int) -> Text { "set-00000{number}" }
+fn damage(number: Int) { write_file("site/{numbered(number)}/exports/extra.csv", "") }
+
+fn Site.is_intact(self, number: Int) -> Bool { @sets.get(number)?.is_damaged == false }
+
+fn Site.can_spare(self, number: Int, keep: Int) -> Bool {
+  @is_intact(@active)
+    and @sets.count((other, held) => number < other <= @active and not held.is_damaged) >= keep
+}
+
+fn Site.take_step(edit self, step: Step) {
+  match step {
+    :activate(number, allow_older) => {
+      is_allowed = @is_intact(number) and (allow_older or @sets[number].day >= @sets[@active].day)
+      flag = if allow_older { "--allow-older" } else { "" }
+      activated = run_command("activate site --set {numbered(number)} {flag}")
+      expect activated.exit_code == if is_allowed { 0 } else { 1 }
+      if is_allowed { @active = number }
+    }
+    :prune(keep, dry_run) => {
+      spare = @sets.keys().filter(number => @can_spare(number, keep))
+      (flag, verb) = if dry_run { ("--dry-run", "would be") } else { ("", "was") }
+      lines = spare.map(number => "{numbered(number)} {verb} removed.\n").join("")
+      pruned = run_command("prune site --keep {keep} {flag}")
+      if @is_intact(@active) {
+        stdout = if spare.is_empty() { "Nothing to remove.\n" } else { lines }
+        expect pruned == CommandResult { stdout }
+      } else {
+        expect pruned.exit_code == 1 and pruned.stdout == ""
+      }
+
+      if not dry_run { @sets.retain((number, _) => not spare.has(number)) }
+    }
+    :damage(number) => if edit @sets.get(number) is some(held) {
+      held.is_damaged = true
+      damage(number)
+    }
+  }
+}
+
+fn Site.listed(self) -> List<Text> {
+  @sets.keys().reversed().map(number => {
+    start = "{if number == @active { "*" } else { " " }} {numbered(number)}"
+    if not @is_intact(number) { return "{start}  damaged" }
+    "{start}  intact   oldest export 2025-01-0{@sets[number].day} 02:00 +0000"
+  })
+}
+
+test "list, activate and prune match a model, whatever the clock says" (
+  holdings: Holdings,
+  steps: [Step; 5],
+  is_clock_wrong: Bool,
+) with scenarios {
+  with_tool([("site/ACTIVE", numbered(holdings.size))], () => {
+    if is_clock_wrong { scenarios.move_clock(scenarios.day * -3650) }
+
+    var site = Site { sets: Map(), active: holdings.size }
+    for at, held in holdings {
+      site.sets[at + 1] = held
+      receive(stored_set(numbered(at + 1), held.day))
+      if held.is_damaged { damage(at + 1) }
+    }
+
+    for step in steps {
+      site.take_step(step)
+      listed = run_command("list site")
+      expect listed.stdout == site.listed().join("\n") + "\n"
+      expect listed.exit_code == if site.is_intact(site.active) { 0 } else { 1 }
+    }
+  })
+}
+
+test "a pruned set's number isn't used again" with scenarios {
+  with_tool(three_days() + morning(), () => {
+    expect run_command("activate site --set set-00000{each(2, 3)} --allow-older").exit_code == 0
+    expect run_command(prune_command).exit_code == 0
+    if each(false, true) { spoil_active(:missing) }
+    expect run_command(stage_command).stdout
+      .ends_with("set-000004 was copied and verified, and is active.\n")
+  })
+}
