@@ -13,19 +13,32 @@ pub data Listing {
 // This takes no lock, so it goes on until the folder looks the same as it did before the checks. A
 // number is never used again, so a set that's still there then wasn't pruned during its own check.
 pub fn survey(site: io.Folder) -> Listing {
-  var checked = Map<Size, Condition>()
+  claim if succeeds { were_intact_ones_verified(site, result.sets) }
+
+  var checked = Map<Text, Condition>()
   loop {
+    invariant were_intact_ones_verified(site, checked)
+
     active = find_active(site)
     numbers = standby.set_numbers(site)
     var sets = Map<Text, Condition>()
     for number in reverse numbers {
-      if not checked.has(number) { checked[number] = condition_of(site, set_name(number)) }
-      sets[set_name(number)] = checked[number]
+      invariant were_intact_ones_verified(site, checked) and were_intact_ones_verified(site, sets)
+
+      name = set_name(number)
+      if not checked.has(name) { checked[name] = condition_of(site, name) }
+      sets[name] = checked[name]
     }
 
     if find_active(site).name() == active.name() and standby.set_numbers(site) == numbers {
       return Listing { active, sets }
     }
+  }
+}
+
+spec fn were_intact_ones_verified(site: io.Folder, sets: Map<Text, Condition>) -> Bool {
+  every name, condition in sets {
+    if condition is :intact(_) { standby.was_found_intact(site, name) }
   }
 }
 

@@ -67,6 +67,34 @@ claim before stage(exports_path, options) {
   }
 }
 
+// The same goes for `activate` and `prune`, which get the command line's options too.
+claim never uses standby.activate_stored except [activate]
+claim never uses pruning.remove except [prune]
+claim never uses pruning.free_leftovers except [prune]
+
+claim before activate(standby_path, options) {
+  any cli.read<Command>(_) returned command {
+    command is :activate(site, given) and site.path() == standby_path and given == options
+  }
+}
+
+claim before prune(standby_path, options) {
+  any cli.read<Command>(_) returned command {
+    command is :prune(site, given) and site.path() == standby_path and given == options
+  }
+}
+
+// The limits let any command edit its first operand, but only a standby folder is opened for that.
+claim before io.Folder.open_to_edit(edited) {
+  any cli.read<Command>(_) returned command {
+    match command {
+      :stage(_, options) => edited == options.to.path()
+      :activate(site, _) | :prune(site, _) => edited == site.path()
+      :preview(_) | :list(_) | :verify(_, _) => false
+    }
+  }
+}
+
 // Chooses the newest exports that agree with each other, as a recovery set for a standby site.
 type Command =
   | preview(exports: cli.File)                    // show the chosen set, and each step back
@@ -201,6 +229,7 @@ fn verify_active(standby_path: Path) {
 
   // The clock may be wrong after a power cut.
   claim never uses Clock
+  claim never uses files except [files.read]
 
   site = io.Folder.open_to_read(standby_path)
   loop {
@@ -224,6 +253,7 @@ fn verify_stored(standby_path: Path, name: SetName) {
   }
 
   claim never uses Clock
+  claim never uses files except [files.read]
 
   site = io.Folder.open_to_read(standby_path)
   standby.verify(site, name, show("Stored set:", site, name).set) catch e {
@@ -242,6 +272,16 @@ fn show(heading: Str, site: io.Folder, name: SetName) -> Stored {
 }
 
 fn activate(standby_path: Path, options: ActivateOptions) {
+  // The set that was asked for is judged by its own manifests, which are read under the lock.
+  claim before standby.load(site, _) { was_locked(site, standby_path) }
+  claim before standby.activate_stored(site, stored, allow_older) {
+    was_locked(site, standby_path)
+      and stored.name == options.set
+      and standby.was_loaded(site, stored)
+      and allow_older == options.allow_older
+  }
+
+  claim if succeeds { standby.activate_stored returned _ }
   claim never uses Clock.now
 
   site = io.Folder.open_to_edit(standby_path)
@@ -253,6 +293,27 @@ fn activate(standby_path: Path, options: ActivateOptions) {
 }
 
 fn prune(standby_path: Path, options: PruneOptions) {
+  claim before pruning.find_unneeded(site, _) { was_locked(site, standby_path) }
+  claim before pruning.remove(site, number) {
+    not options.dry_run
+      and was_locked(site, standby_path)
+      and pruning.is_below_kept(site, number, options.keep)
+      and any standby.sync_active(synced) returned _ { synced.name == site.name }
+  }
+
+  // However sets are counted, the site is never left without an intact active set.
+  claim before pruning.remove(site, number) {
+    any active: Size {
+      pruning.was_active_and_intact(site, active) and active != number
+    }
+  }
+
+  claim before pruning.free_leftovers(site) {
+    not options.dry_run
+      and was_locked(site, standby_path)
+      and any active: Size { pruning.was_active_and_intact(site, active) }
+  }
+
   claim never uses Clock.now
 
   site = io.Folder.open_to_edit(standby_path)
@@ -273,6 +334,13 @@ fn prune(standby_path: Path, options: PruneOptions) {
   }
 
   if unneeded.is_empty() { io.write_stdout("Nothing to remove.\n") }
+}
+
+spec fn was_locked(site: io.Folder, standby_path: Path) -> Bool {
+  (any io.Folder.open_to_edit(path) returned opened {
+    path == standby_path and opened.name == site.name
+  })
+    and any io.Folder.lock(locked, _, shared) returned _ { locked.name == site.name and not shared }
 }
 
 fn run(command: Command) {

@@ -23,18 +23,59 @@ pub Failure is Shown {
 
 // Returns the numbers of the sets below the last one that's kept, lowest first.
 pub fn find_unneeded(site: io.Folder, keep: Keep) -> List<Size> {
-  claim never uses files except [files.read]
+  claim if succeeds {
+    every number in result { is_below_kept(site, number, keep) }
+  }
 
-  var lowest_kept = verify_active(site), kept = 1
-  numbers = standby.set_numbers(site)
-  for number in reverse numbers {
-    if kept < keep and number < lowest_kept and is_intact(site, number) {
-      lowest_kept = number
-      kept += 1
+  claim if succeeds {
+    any active: Size {
+      was_active_and_intact(site, active) and not result.has(active)
     }
   }
 
-  if kept < keep { [] } else { numbers.filter(number => number < lowest_kept) }
+  kept = find_kept(site, keep)
+  if kept.size < keep { return [] }
+  standby.set_numbers(site).filter(number => number < kept[keep - 1])
+}
+
+// The sets to keep are chosen just once, so they're the same for every set that's removed.
+pub spec fn is_below_kept(site: io.Folder, number: Int, keep: Int) -> Bool {
+  find_kept.calls.size == 1 and any find_kept(_, _) returned kept {
+    kept.size == keep and count_as_kept(site, kept) and every higher in kept { number < higher }
+  }
+}
+
+// They begin with the active set and go downwards, and each was verified.
+spec fn count_as_kept(site: io.Folder, numbers: [Size]) -> Bool {
+  numbers.size >= 1
+    and was_active_and_intact(site, numbers[0])
+    and (every later in 0..numbers.size {
+      every earlier in 0..later { numbers[later] < numbers[earlier] }
+    })
+    and every number in numbers { standby.was_found_intact(site, set_name(number)) }
+}
+
+pub spec fn was_active_and_intact(site: io.Folder, number: Size) -> Bool {
+  standby.was_found_intact(site, set_name(number))
+    and any standby.active_name(folder) returned name {
+      folder.name == site.name and name == set_name(number)
+    }
+}
+
+// Returns the numbers of up to `keep` intact sets, from the active one down.
+fn find_kept(site: io.Folder, keep: Keep) -> List<Size> {
+  claim if succeeds { result.size <= keep and count_as_kept(site, result) }
+
+  var kept: List<Size> = [verify_active(site)]
+  for number in reverse standby.set_numbers(site) {
+    invariant kept.size <= keep and count_as_kept(site, kept)
+
+    if kept.size < keep and number < kept[kept.size - 1] and is_intact(site, number) {
+      kept.push(number)
+    }
+  }
+
+  kept
 }
 
 // Returns the active set's number.
@@ -50,6 +91,25 @@ fn is_intact(site: io.Folder, number: Size) -> Bool {
 }
 
 pub fn remove(site: io.Folder, number: Size) {
+  claim before io.Folder.rename_new(folder, from, to, _, into) {
+    folder.name == site.name
+      and from == set_name(number)
+      and to == removal_name(number)
+      and into is none
+  }
+
+  // Nothing in the set is removed until it has lost its name, and that's on disk.
+  claim before io.Folder.remove_tree(folder, path, _) {
+    folder.name == site.name
+      and path == removal_name(number)
+      and set_number(path) is none
+      and io.Folder.rename_new returned _
+      and after io.Folder.rename_new(_, _, _, _, _) returned _ { standby.was_path_synced(site, "") }
+  }
+
+  claim if succeeds { io.Folder.remove_tree returned _ }
+  claim never uses files except [io.Folder.rename_new, io.Folder.sync, io.Folder.remove_tree]
+
   // A durable rename would open what it moves, which may be a link. `free` syncs the new name.
   site.rename_new(set_name(number), removal_name(number), durable: false) catch e {
     fail Failure.not_removed(number, e)
@@ -60,6 +120,15 @@ pub fn remove(site: io.Folder, number: Size) {
 
 // Finishes the removals that were interrupted.
 pub fn free_leftovers(site: io.Folder) {
+  claim before io.Folder.remove_tree(folder, path, _) {
+    folder.name == site.name
+      and (any number: Size { path == removal_name(number) })
+      and set_number(path) is none
+      and standby.was_path_synced(site, "")
+  }
+
+  claim never uses files except [files.read, io.Folder.sync, io.Folder.remove_tree]
+
   for name in site.list_names() {
     if name.strip_prefix(removal_prefix) is some(rest) and set_number(rest) is some(number) {
       free(site, number)

@@ -335,7 +335,7 @@ fn load_latest(standby: io.Folder) -> Stored? {
   if number == 0 { none } else { load(standby, set_name(number)) }
 }
 
-spec fn was_loaded(standby: io.Folder, stored: Stored) -> Bool {
+pub spec fn was_loaded(standby: io.Folder, stored: Stored) -> Bool {
   any recovery_set.load(folder) returned set {
     identical(set, stored.set) and is_subfolder(folder, standby, stored.name)
   }
@@ -374,8 +374,16 @@ fn activate(standby: io.Folder, name: Str) {
 
 // Whoever last wrote ACTIVE may have stopped before it was on disk.
 pub fn sync_active(standby: io.Folder) {
+  claim if succeeds {
+    was_path_synced(standby, active_file) and was_path_synced(standby, "")
+  }
+
   claim never uses files except [io.Folder.sync]
 
   standby.sync(active_file)
   standby.sync()
+}
+
+pub spec fn was_path_synced(standby: io.Folder, path: Str) -> Bool {
+  any io.Folder.sync(folder, synced) returned _ { folder.name == standby.name and synced == path }
 }
