@@ -36,7 +36,7 @@ None.
 - An export that was made before the active set's needs `--allow-older` even if its number is higher, since it may be from before the numbering started again.
 - If ACTIVE is missing, the chosen set is compared with the latest set, which is the one with the highest number.
 - If ACTIVE is there but can't be read, or the list or manifests of the set to compare with can't be, `stage` and `activate` need `--allow-older`.
-- A set's name is set- and a number that's padded with zeros to six digits, so set-4 and set-0000004 aren't. Anything else with such a name, even a file or a link, is a damaged set, and so is a set that can't be read.
+- A set's name is set- and a number that's padded with zeros to six digits, so set-4 and set-0000004 aren't. A file or a link with a set's name is a damaged set, and so is a set that can't be read.
 - `activate` verifies before it compares, so it never suggests `--allow-older` for a damaged set.
 - `list` prints once it has checked everything, and shows the sets and the star as they are by then. It leaves out a set that was pruned meanwhile, and checks one that was staged meanwhile.
 - `verify --set` has one message for a set that was pruned, earlier or meanwhile, and for one that never existed.

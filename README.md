@@ -8,6 +8,8 @@ Build it with `stet release -o out/standby`, and try it on the exports in exampl
     mkdir -p tmp/site
     out/standby stage example --to tmp/site   # shows it, copies it, verifies it and makes it active
     out/standby verify tmp/site               # shows the active set, and checks that it's intact
+    out/standby list tmp/site                 # checks every stored set
+    out/standby prune tmp/site --keep 24      # removes old sets
 
 In Japan's time zone, the preview is:
 
@@ -51,6 +53,26 @@ A set isn't intact if a listed file is missing or changed, or if its exports/ ho
 
 `stage` refuses a set that lacks one of the active set's systems or has an older export, unless you pass `--allow-older`. If ACTIVE is missing, it compares with the latest set.
 
+## Falling back to an earlier set
+None of this needs the exports folder or goes by the clock.
+
+1. **Stop any scheduled `stage` first.** It doesn't know that you've fallen back, so its next run may move forward again.
+2. Run `standby list STANDBY`. It checks every set in full, and marks the active one with a star. The time is the set's earliest `exported_at`.
+
+       * set-000005  damaged
+         set-000004  intact   oldest export 2025-01-04 02:00 +0000
+
+   Each damaged set's reason goes to standard error. It exits with 0 only if the active set is intact.
+3. To see a set's exports and check it, whatever state ACTIVE is in, run `standby verify STANDBY --set set-000004`.
+4. Run `standby activate STANDBY --set set-000004 --allow-older`. It verifies the set, and always refuses a damaged one. It needs `--allow-older` wherever `stage` would for the same exports. A refusal changes nothing.
+
+## Removing old sets
+`standby prune STANDBY --keep N` counts intact sets downwards by number, with the active set as the first. It removes every set below the Nth, intact or not, lowest first. Sets above the active one and names that aren't a set's stay, and links are removed but never followed. With fewer than N, it removes no set. With no intact active set, it changes nothing and fails. `--dry-run` makes the same checks, and says what would be removed.
+
+A set is renamed, as to .removing-set-000001, before anything in it is removed. So after a crash, just run `prune` again, which frees what was left. If a removal fails, `prune` stops and names the set. Mend the cause, such as a write-protected folder, and run it again.
+
+`stage`, `activate` and `prune` wait for one another. `list` and `verify` can run at any time, and never call a set damaged because it was pruned meanwhile.
+
 ## Limits
 - Exports have to be full ones, in the format above. Incremental exports aren't supported.
 - A damaged chosen export is never stepped past. A bad manifest stops every run, even in an old export that wouldn't be chosen.
@@ -58,7 +80,8 @@ A set isn't intact if a listed file is missing or changed, or if its exports/ ho
 - A wrong time that's in the past, or at most 24 hours ahead, is believed, and its export can be staged. If it puts a system's times out of order with its numbers, every run stops until that export is moved away. If it was staged, a set with an earlier time then needs `--allow-older`.
 - A set doesn't withstand deliberate changes. For example, if a system that no other relies on is removed from both set.json and the set's folders, the rest counts as intact.
 - Copies keep their modes, but belong to the account that stages them, and its group. So only that account can recover from a private export.
-- Old sets stay until somebody removes them, so do that before the standby disk fills.
+- Old sets stay until `prune` is run, so do that before the standby disk fills.
+- A new set is numbered after the highest one, which `prune` never removes. If that's removed by hand, numbers can be used again.
 
 ## What's proved, and what's only tested
 Proved, for whatever exports were found:
@@ -74,15 +97,25 @@ Proved about staging:
 - A new set is copied, synced to disk and verified, in that order, before it gets its number. Verification takes a matching checksum for every listed file.
 - Verification lists every folder that leads to a copied file, and passes only if each name there is a copied file, a folder that leads to one, or harmless.
 - Only a numbered set that this run has verified is made active. Its name is what's written to ACTIVE, in one durable step. A set that's reused isn't synced again, since the run that numbered it did that.
-- Copying only writes in the unfinished set, nothing else is renamed or removed, and the only other file that's written is ACTIVE. Only the `stage` command writes, and only once it has found that neither folder is inside the other.
+- Copying only writes in the unfinished set, nothing else is renamed or removed, and the only other file that's written is ACTIVE. `stage` only writes once it has found that neither folder is inside the other.
 - Without `--allow-older` on the command line, a set gets a number or is made active only if it has every system of the active set that was read, and no export that's older, has a lower number or was made earlier. If ACTIVE is missing, the same goes for the latest set. That comparison refuses a set only for one of those reasons.
-- The active set is read from the folder that ACTIVE names, and the `verify` command succeeds only if it has verified that set.
+- The active set is read from the folder that ACTIVE names, and the `verify` command succeeds only if it has verified that set, or the one that `--set` names.
 - No export is staged that's dated more than 24 hours after the clock, which is read once the lock has been taken. The `verify` command never reads the clock, and nor does `stage` while it compares, reuses or copies a set.
+
+Proved about stored sets:
+- `preview`, `list` and `verify` never write or take the lock. The other commands open nothing for writing but the standby folder that their command line names.
+- `activate` only writes ACTIVE, and only once it has verified the set that was asked for. Without `--allow-older`, that set has passed the same comparison as in `stage`.
+- `prune` removes a set only if it has verified N different higher ones, none of which it removes. The highest of those is the active set, and ACTIVE has been synced to disk.
+- `prune` only deletes under a .removing- name, which is never a set's, and only once the rename has been synced. It renames and deletes nothing in a dry run, or without a verified active set.
+- `list` only finds a set intact if it has verified it.
+- `list`, `activate` and `prune` never read the date or the time of day.
+
+Only tested: that `prune` removes all that it should and in order, that a pruned number isn't used again, that a good set does get activated, what `list` prints and exits with, and what `list` and `verify` do about a set that's pruned meanwhile.
 
 Checked whenever a stored set is read back, with a proof that the checks aren't skipped: it's consistent, and has every system whose folder is in it.
 
-These stop at the calls of Stet's file library, which has to sync, rename and save as it says. Only tested: copying and hashing the bytes, the copies' modes, writing and parsing set.json, parsing a stored set's manifests, which path a message names, whether a bad checksum is blamed on the original or its copy, and that a good set does get staged and called intact, even with harmless names or a time just 24 hours ahead. So are kills, power cuts and disk faults at each file operation, and two commands at once. The lock is proved to be taken before the exports are read, but holding it to the end is only tested.
+These stop at the calls of Stet's file library, which has to sync, rename and save as it says. Only tested: copying and hashing the bytes, the copies' modes, writing and parsing set.json, parsing a stored set's manifests, which path a message names, whether a bad checksum is blamed on the original or its copy, and that a good set does get staged and called intact, even with harmless names or a time just 24 hours ahead. So are kills, power cuts and disk faults at each file operation, and two commands at once. The lock is proved to be taken before `stage` reads the exports, or `activate` or `prune` a set, but holding it to the end is only tested.
 
-Two tests compare the whole program with a plain model. One checks the preview's choice and each of its steps against a search of every combination. The other makes many runs to one standby folder, with ties, older exports and a lost ACTIVE.
+Three tests compare the whole program with a plain model. One checks the preview's choice and each of its steps against a search of every combination. Another makes many runs to one standby folder, with ties, older exports and a lost ACTIVE. The third activates, damages, prunes and lists sets.
 
-Enforced at run time: the program can't write outside the folder that `--to` names. Verification reads through the operating system, which may answer from its cache, so to check the disk itself, run `verify` later at the standby site.
+Enforced at run time: the program can't write outside the folders that `--to` and its first operand name. For `preview` and `stage` that operand is the exports folder, so it's the proofs above that protect it. Verification reads through the operating system, which may answer from its cache, so to check the disk itself, run `verify` later at the standby site.

@@ -1,5 +1,5 @@
 // The standby folder. It has numbered recovery sets, which never change once they have their
-// number, and a file that names the active one.
+// number, until they're pruned, and a file that names the active one.
 import io
 import ./picker { ExportSet, is_consistent }
 import ./recovery_set
