@@ -8,12 +8,13 @@ None.
 2. Each chosen export is the newest that can belong to a consistent set, and if there is a consistent set, it's found.
 3. Every step back is explained, and the reason given is true.
 4. The previous recovery set stays active until the new one is completely copied and verified, even if the power fails.
-5. Only `prune` removes a set, and only when it has just verified N higher ones that stay, one of which is the active set. The exports and the remaining sets never change, and a pruned set's number is never used again.
+5. Only `prune` removes a set, and only when it has just verified the active set, which always stays. It has also just verified N higher ones that stay, one of which is the active set, or else it was given `--damaged` and has just found that set damaged. The exports and the remaining sets never change, and a pruned set's number is never used again.
 6. The standby site never loses a system or goes back to older data, unless I ask for that.
 7. A set that's called intact, or is made active, holds its exports' manifests and listed files, and nothing else under exports/, apart from the harmless names.
 8. No export dated more than 24 hours ahead is ever staged, and the answers of `list`, `verify`, `activate` and `prune` never depend on the clock.
 9. Only a set that was just verified becomes active.
 10. After a kill, a power cut or a disk fault at any point, no partly removed set is left under a set's name.
+11. `--damaged` never costs me a set that verifies and that plain `prune` would have kept.
 
 ## Other rules
 - The newer of two exports has the higher sequence number, then the later time, and then the name that sorts last.
@@ -41,6 +42,8 @@ None.
 - `list` prints once it has checked everything, and shows the sets and the star as they are by then. It leaves out a set that was pruned meanwhile, and checks one that was staged meanwhile.
 - `verify --set` has one message for a set that was pruned, earlier or meanwhile, and for one that never existed.
 - If its set is pruned meanwhile, plain `verify` says so on standard error and starts again with the set that's active now, so it may print a second table.
-- `prune` only checks sets from the active one down to the Nth intact one, and doesn't mention damaged ones that stay.
+- `prune` only checks sets from the active one down to the Nth intact one, and with `--damaged` those above the active one too. It doesn't mention damaged ones that stay, or say why one that goes is damaged.
+- `prune` checks each set at most once, before it removes any. So with `--damaged`, a read that fails just that once is enough for a set to go.
+- Before `prune` removes the highest set, it leaves an empty file such as .used-set-000006, and `stage` numbers new sets after that. If the file can't be made, that's a failed removal, and the set stays. These files are never removed.
 - A set whose removal fails may already have lost its name. Until what's left of it can be freed, each `prune` that isn't a dry run names that set and removes no other.
 - An N of 2^63 or more is a wrong command line.
