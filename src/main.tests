@@ -1386,3 +1386,25 @@ test "a pruned set's number isn't used again" with scenarios {
       .ends_with("set-000004 was copied and verified, and is active.\n")
   })
 }
+
+test "a new set is numbered after every set, and every number that's marked as used"
+    with scenarios {
+  (mark, next) = each(
+    (".used-set-000002", "set-000004"),
+    (".used-set-000007", "set-000008"),
+    (".used-set-7", "set-000004"),
+  )
+  with_tool(three_days() + morning() + [("site/{mark}", "")], () => {
+    expect run_command(stage_command).stdout
+      .ends_with("{next} was copied and verified, and is active.\n")
+    expect run_command("list site").stdout.lines().size == 4
+  })
+}
+
+test "a mark isn't a set, so the latest set is still reused and compared with" with scenarios {
+  with_tool(night_site() + night_export("in") + [("site/.used-set-000002", "")], () => {
+    spoil_active(:missing)
+    expect run_command(stage_command).stdout
+      .ends_with("set-000001 already holds this set, was verified, and is active.\n")
+  })
+}

@@ -9,6 +9,9 @@ const active_file = "ACTIVE"
 const draft = ".unfinished-set"
 const set_prefix = "set-"
 
+// An empty file with this before a set's name shows that the number is taken, once the set is gone.
+const used_prefix = ".used-"
+
 pub type SetName = Text where set_number(it) is not none, "must be a set's name, such as set-000004"
 
 pub data Stored { name: Text, set: ExportSet }
@@ -64,9 +67,8 @@ pub fn stage(standby: io.Folder, inbox: io.Folder, set: ExportSet, allow_older: 
   // One that was found has a number, so the run that made it had synced it.
   claim before activate(folder, name) {
     folder.name == standby.name
-      and (any latest_number(_) returned number {
-        name == set_name(number) or (Size.of(number + 1) is some(next) and name == set_name(next))
-      })
+      and ((any latest_number(_) returned number { name == set_name(number) })
+        or any next_number(_) returned number { name == set_name(number) })
       and (was_verified(standby, name, set) or any add_set(target, _, added, given) returned _ {
         target.name == standby.name and identical(added, set) and given == name
       })
@@ -96,7 +98,7 @@ pub fn stage(standby: io.Folder, inbox: io.Folder, set: ExportSet, allow_older: 
   // The latest set may be from a run that stopped just short of activating it.
   latest = latest_number(standby)
   is_there = latest > 0 and is_intact_copy(standby, set_name(latest), set)
-  name = set_name(if is_there { latest } else { number_after(latest) })
+  name = set_name(if is_there { latest } else { next_number(standby) })
   if not is_there { add_set(standby, inbox, set, name) }
   activate(standby, name)
   Staged { name, was_copied: not is_there }
@@ -167,8 +169,14 @@ pub fn set_number(name: Str) -> Size? {
   if set_name(number) == name { number } else { none }
 }
 
-// Only a folder that someone else named could use up the numbers.
-fn number_after(latest: Size) -> Size { Size.of(latest + 1) else fail OutOfNumbers { latest } }
+// Returns the number after all that have been used, even by sets that are gone.
+fn next_number(standby: io.Folder) -> Size {
+  used = standby.list_names().filter_map(name => set_number(name.trim_prefix(used_prefix)))
+  latest = used.max() else 0
+
+  // Only a folder that someone else named could use up the numbers.
+  Size.of(latest + 1) else fail OutOfNumbers { latest }
+}
 
 // Returns the numbers of all that has a set's name, lowest first.
 pub fn set_numbers(standby: io.Folder) -> List<Size> {
