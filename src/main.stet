@@ -19,6 +19,7 @@ claim never uses files except [
   standby.activate_stored,
   standby.sync_active,
   pruning.free_leftovers,
+  pruning.mark_as_used,
   pruning.remove,
 ]
 
@@ -71,6 +72,7 @@ claim before stage(exports_path, options) {
 claim never uses standby.activate_stored except [activate]
 claim never uses pruning.remove except [prune]
 claim never uses pruning.free_leftovers except [prune]
+claim never uses pruning.mark_as_used except [prune]
 
 claim before activate(standby_path, options) {
   any cli.read<Command>(_) returned command {
@@ -102,7 +104,7 @@ type Command =
   | list(standby: cli.File)                       // check every stored set, and list them
   | verify(standby: cli.File, VerifyOptions)      // show a stored set, and check all its files
   | activate(standby: cli.File, ActivateOptions)  // verify a stored set, and make it active
-  | prune(standby: cli.File, PruneOptions)        // remove old sets
+  | prune(standby: cli.File, PruneOptions)        // remove old or damaged sets
 
 data StageOptions {
   to: cli.File,       // the standby folder, which has to exist
@@ -120,6 +122,7 @@ data ActivateOptions {
 
 data PruneOptions {
   keep: pruning.Keep,  // how many intact sets to keep, counting down from the active one
+  damaged: Bool,       // remove every damaged set too, even one that just can't be read
   dry_run: Bool,       // say which sets would be removed, and change nothing
 }
 
@@ -293,11 +296,11 @@ fn activate(standby_path: Path, options: ActivateOptions) {
 }
 
 fn prune(standby_path: Path, options: PruneOptions) {
-  claim before pruning.find_unneeded(site, _) { was_locked(site, standby_path) }
+  claim before pruning.find_unneeded(site, _, _) { was_locked(site, standby_path) }
   claim before pruning.remove(site, number) {
     not options.dry_run
       and was_locked(site, standby_path)
-      and pruning.is_below_kept(site, number, options.keep)
+      and pruning.can_go(site, number, options.keep, options.damaged)
       and any standby.sync_active(synced) returned _ { synced.name == site.name }
   }
 
@@ -319,7 +322,7 @@ fn prune(standby_path: Path, options: PruneOptions) {
   site = io.Folder.open_to_edit(standby_path)
   _lock = site.lock()
 
-  unneeded = pruning.find_unneeded(site, options.keep)
+  unneeded = pruning.find_unneeded(site, options.keep, options.damaged)
   if options.dry_run {
     for number in unneeded {
       io.write_stdout("{standby.set_name(number)} would be removed.\n")
@@ -327,7 +330,9 @@ fn prune(standby_path: Path, options: PruneOptions) {
   } else {
     standby.sync_active(site)  // Or a power cut could make it name a set that has been removed.
     pruning.free_leftovers(site)
+    highest = standby.latest_number(site)
     for number in unneeded {
+      if number >= highest { pruning.mark_as_used(site, number) }
       pruning.remove(site, number)
       io.write_stdout("{standby.set_name(number)} was removed.\n")
     }

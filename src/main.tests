@@ -1083,7 +1083,7 @@ test "without an intact active set, prune changes nothing" with scenarios {
   with_tool(five_days() + [(leftover, "")], () => {
     if how is some(bad) { spoil_active(bad) }
     before = files_in("site")
-    refused = run_command("prune site --keep 1 {each("", "--dry-run")}")
+    refused = run_command("prune site --keep 1 {each("", "--dry-run")} {each("", "--damaged")}")
     expect refused.stderr.starts_with("standby: {problem}")
     expect refused.exit_code == 1 and refused.stdout == "" and files_in("site") == before
   })
@@ -1406,5 +1406,135 @@ test "a mark isn't a set, so the latest set is still reused and compared with" w
     spoil_active(:missing)
     expect run_command(stage_command).stdout
       .ends_with("set-000001 already holds this set, was verified, and is active.\n")
+  })
+}
+
+// The fifth set is active. The second has a garbled file, the third a harmless one and the fourth
+// an added one, and the sixth is just a file.
+fn after_disk_trouble() -> Files {
+  [1, 2, 3, 4, 5, 7].flat_map(day => stored_set(numbered(day), day)) + [
+    ("site/ACTIVE", "set-000005\n"),
+    ("site/notes.txt", "Recovery drill in March\n"),
+    ("site/set-000002/exports/branch/0102-0200/rows.csv", "garbled\n"),
+    ("site/set-000003/exports/branch/0103-0200/Thumbs.db", "x\n"),
+    ("site/set-000004/exports/branch/0104-0200/extra.csv", "added later\n"),
+    ("site/set-000006", "not a set\n"),
+  ]
+}
+
+fn removals(numbers: [Int], verb: Str = "was") -> CommandResult {
+  CommandResult { stdout: numbers.map(number => "{numbered(number)} {verb} removed.\n").join("") }
+}
+
+test "--damaged removes the damaged sets too, wherever they are" with scenarios {
+  with_tool(after_disk_trouble(), () => {
+    before = files_in("site")
+    expect run_command("prune site --keep 9") == CommandResult { stdout: "Nothing to remove.\n" }
+    expect run_command("prune site --keep 2 --damaged --dry-run")
+      == removals([1, 2, 4, 6], "would be")
+
+    refused = run_command("prune site --damaged")
+    expect refused.exit_code == 2 and refused.stdout == "" and refused.stderr.contains("--keep")
+    expect files_in("site") == before
+
+    expect run_command("prune site --keep 9 --damaged") == removals([2, 4, 6])
+    expect run_command("list site") == CommandResult {
+      stdout: """
+          set-000007  intact   oldest export 2025-01-07 02:00 +0000
+        * set-000005  intact   oldest export 2025-01-05 02:00 +0000
+          set-000003  intact   oldest export 2025-01-03 02:00 +0000
+          set-000001  intact   oldest export 2025-01-01 02:00 +0000
+
+        """,
+    }
+
+    expect run_command("prune site --keep 3 --damaged")
+      == CommandResult { stdout: "Nothing to remove.\n" }
+    expect files_in("site")
+      == before.filter((path, _) => not [2, 4, 6].any(gone => path.contains(numbered(gone))))
+  })
+}
+
+test "--damaged removes nothing if the active set is damaged" with scenarios {
+  with_tool(three_days() + [("site/ACTIVE", "set-000002\n")], () => {
+    damage(1)
+    write_file("site/set-000002/exports/branch/0102-0200/rows.csv", "garbled\n")
+    refused = run_command("prune site --keep 1 --damaged")
+    expect refused.exit_code == 1 and refused.stdout == "" and refused.stderr.contains("set-000002")
+
+    listed = run_command("list site")
+    expect listed.exit_code == 1 and listed.stderr.contains("set-000002")
+    expect listed.stdout == """
+        set-000003  intact   oldest export 2025-01-03 02:00 +0000
+      * set-000002  damaged
+        set-000001  damaged
+
+      """
+  })
+}
+
+const prune_damaged = "prune site --keep 9 --damaged"
+
+test "--damaged removes a set that can't be read, and a link without following it" with scenarios {
+  with_tool(three_days() + stored_set("set-000005", 5), () => {
+    set_mode("site/set-000001/set.json", 0)
+    add_link("site/set-000004", each("set-000003", "set-000005", "nowhere"))
+    before = [2, 3, 5].map(number => files_in("site/{numbered(number)}"))
+
+    expect run_command(prune_damaged) == removals([1, 4])
+    expect names_in_site() == ["ACTIVE", "set-000002", "set-000003", "set-000005"]
+    expect [2, 3, 5].map(number => files_in("site/{numbered(number)}")) == before
+  })
+}
+
+// The third set is active, and the two above it are damaged.
+fn damaged_at_top() -> Files {
+  three_days() + [("site/set-000004", "a file"), ("site/set-000005/exports/extra.csv", "")]
+}
+
+test "the highest set's number isn't used again once --damaged has removed it" with scenarios {
+  with_tool(damaged_at_top() + morning(), () => {
+    before = files_in("site")
+    expect run_command("{prune_damaged} --dry-run") == removals([4, 5], "would be")
+    expect files_in("site") == before
+
+    if each(false, true) {
+      main_host().edit_disk(disk => { disk.free_bytes = 0 })
+    }
+
+    expect run_command(prune_damaged) == removals([4, 5])
+    expect run_command(prune_command) == removals([1, 2])
+    expect names_in_site() == [".used-set-000005", "ACTIVE", "set-000003"]
+
+    main_host().edit_disk(disk => { disk.free_bytes = 1_000_000 })
+    if each(false, true) { spoil_active(:missing) }
+    expect run_command(stage_command).stdout
+      .ends_with("set-000006 was copied and verified, and is active.\n")
+  })
+}
+
+test "--damaged stops at a set that it can't remove, until it can" with scenarios {
+  with_tool(damaged_at_top(), () => {
+    set_mode("site/set-000005/exports", 0)
+    for stdout in ["set-000004 was removed.\n", ""] {
+      stopped = run_command(prune_damaged)
+      expect stopped.stderr.starts_with("standby: couldn't remove set-000005: ")
+      expect stopped.exit_code == 1 and stopped.stdout == stdout
+    }
+
+    set_mode("site/.removing-set-000005/exports", 0o700)
+    expect run_command(prune_damaged) == CommandResult { stdout: "Nothing to remove.\n" }
+    expect names_in_site()
+      == [".used-set-000005", "ACTIVE", "set-000001", "set-000002", "set-000003"]
+  })
+}
+
+test "the highest set stays if its number can't be marked as used" with scenarios {
+  with_tool(damaged_at_top(), () => {
+    main_host().edit_disk(disk => { disk.denied = ["site/.used-set-000005"] })
+    stopped = run_command(prune_damaged)
+    expect stopped.stderr.starts_with("standby: couldn't remove set-000005: ")
+    expect stopped.exit_code == 1 and stopped.stdout == "set-000004 was removed.\n"
+    expect names_in_site().has("set-000005")
   })
 }

@@ -1,5 +1,4 @@
-// Decides which old sets can go, and removes them. The caller has to hold the standby folder's
-// lock.
+// Decides which sets can go, and removes them. The caller has to hold the standby folder's lock.
 import io
 import ./standby { set_name, set_number }
 
@@ -7,6 +6,11 @@ import ./standby { set_name, set_number }
 const removal_prefix = ".removing-"
 
 pub type Keep = Int where it >= 1
+
+data Findings {
+  kept: List<Size>,  // Up to `keep` intact sets, from the active one down.
+  damaged: Set<Size>,
+}
 
 pub type Failure =
   | active_not_intact(name: Text, cause: LogLine)
@@ -21,10 +25,11 @@ pub Failure is Shown {
   }
 }
 
-// Returns the numbers of the sets below the last one that's kept, lowest first.
-pub fn find_unneeded(site: io.Folder, keep: Keep) -> List<Size> {
+// Returns the numbers of the sets below the last one that's kept, and on request those of the
+// damaged ones, lowest first.
+pub fn find_unneeded(site: io.Folder, keep: Keep, with_damaged: Bool) -> List<Size> {
   claim if succeeds {
-    every number in result { is_below_kept(site, number, keep) }
+    every number in result { can_go(site, number, keep, with_damaged) }
   }
 
   claim if succeeds {
@@ -33,15 +38,28 @@ pub fn find_unneeded(site: io.Folder, keep: Keep) -> List<Size> {
     }
   }
 
-  kept = find_kept(site, keep)
-  if kept.size < keep { return [] }
-  standby.set_numbers(site).filter(number => number < kept[keep - 1])
+  Findings { kept, damaged } = check_sets(site, keep, with_damaged)
+  standby.set_numbers(site).filter(number => {
+    (kept.size == keep and number < kept[keep - 1]) or (with_damaged and damaged.has(number))
+  })
+}
+
+pub spec fn can_go(site: io.Folder, number: Size, keep: Int, with_damaged: Bool) -> Bool {
+  is_below_kept(site, number, keep) or (with_damaged and was_found_damaged(site, number))
+}
+
+spec fn was_found_damaged(site: io.Folder, number: Size) -> Bool {
+  any standby.load_verified(folder, name) failed _ {
+    folder.name == site.name and name == set_name(number)
+  }
 }
 
 // The sets to keep are chosen just once, so they're the same for every set that's removed.
-pub spec fn is_below_kept(site: io.Folder, number: Int, keep: Int) -> Bool {
-  find_kept.calls.size == 1 and any find_kept(_, _) returned kept {
-    kept.size == keep and count_as_kept(site, kept) and every higher in kept { number < higher }
+spec fn is_below_kept(site: io.Folder, number: Int, keep: Int) -> Bool {
+  check_sets.calls.size == 1 and any check_sets(_, _, _) returned found {
+    found.kept.size == keep
+      and count_as_kept(site, found.kept)
+      and every higher in found.kept { number < higher }
   }
 }
 
@@ -62,20 +80,25 @@ pub spec fn was_active_and_intact(site: io.Folder, number: Size) -> Bool {
     }
 }
 
-// Returns the numbers of up to `keep` intact sets, from the active one down.
-fn find_kept(site: io.Folder, keep: Keep) -> List<Size> {
-  claim if succeeds { result.size <= keep and count_as_kept(site, result) }
+// No set is checked twice, so a disk that's failing can't make one count as both kept and damaged.
+fn check_sets(site: io.Folder, keep: Keep, checks_above_active: Bool) -> Findings {
+  claim if succeeds {
+    result.kept.size <= keep and count_as_kept(site, result.kept)
+  }
 
-  var kept: List<Size> = [verify_active(site)]
+  active = verify_active(site)
+  var kept: List<Size> = [active], damaged = Set<Size>()
   for number in reverse standby.set_numbers(site) {
     invariant kept.size <= keep and count_as_kept(site, kept)
 
-    if kept.size < keep and number < kept[kept.size - 1] and is_intact(site, number) {
-      kept.push(number)
+    if kept.size < keep and number < kept[kept.size - 1] {
+      if is_intact(site, number) { kept.push(number) } else { damaged.add(number) }
+    } else if checks_above_active and number > active and not is_intact(site, number) {
+      damaged.add(number)
     }
   }
 
-  kept
+  Findings { kept, damaged }
 }
 
 // Returns the active set's number.
@@ -88,6 +111,18 @@ fn verify_active(site: io.Folder) -> Size {
 fn is_intact(site: io.Folder, number: Size) -> Bool {
   _ = standby.load_verified(site, set_name(number)) catch _ { return false }
   true
+}
+
+// A new set is numbered after the highest, so that one has to leave a mark before it's removed.
+pub fn mark_as_used(site: io.Folder, number: Size) {
+  mark = standby.used_mark(number)
+  {
+    // A run that was interrupted may have made the mark, but not synced it.
+    if not site.exists(mark) { site.create_new(mark, replacing: none).close() }
+    site.sync()
+  } catch e {
+    fail Failure.not_removed(number, e)
+  }
 }
 
 pub fn remove(site: io.Folder, number: Size) {

@@ -169,6 +169,8 @@ pub fn set_number(name: Str) -> Size? {
   if set_name(number) == name { number } else { none }
 }
 
+pub fn used_mark(number: Size) -> Text { "{used_prefix}{set_name(number)}" }
+
 // Returns the number after all that have been used, even by sets that are gone.
 fn next_number(standby: io.Folder) -> Size {
   used = standby.list_names().filter_map(name => set_number(name.trim_prefix(used_prefix)))
@@ -184,7 +186,7 @@ pub fn set_numbers(standby: io.Folder) -> List<Size> {
 }
 
 // Returns 0 if there are no sets.
-fn latest_number(standby: io.Folder) -> Size {
+pub fn latest_number(standby: io.Folder) -> Size {
   claim if succeeds {
     any io.Folder.list_names(folder, path) returned names {
       folder.name == standby.name
