@@ -1302,7 +1302,12 @@ test "whatever fails during prune, each named set is whole, and the next run fin
 type Number = Int where 1 <= it <= 6
 data Held { day: Small, is_damaged: Bool }
 type Holdings = List<Held> where 1 <= it.size <= 6
-type Step = activate(Number, allow_older: Bool) | prune(keep: Small, dry_run: Bool) | damage(Number)
+
+type Step =
+  | activate(Number, allow_older: Bool)
+  | prune(keep: Small, damaged: Bool, dry_run: Bool)
+  | damage(Number)
+
 data Site { sets: Map<Int, Held>, active: Int }
 
 fn numbered(number: Int) -> Text { "set-00000{number}" }
@@ -1324,11 +1329,15 @@ fn Site.take_step(edit self, step: Step) {
       expect activated.exit_code == if is_allowed { 0 } else { 1 }
       if is_allowed { @active = number }
     }
-    :prune(keep, dry_run) => {
-      spare = @sets.keys().filter(number => @can_spare(number, keep))
+    :prune(keep, damaged, dry_run) => {
+      spare = @sets.keys().filter(number => {
+        @can_spare(number, keep) or (damaged and @is_intact(@active) and not @is_intact(number))
+      })
+
       (flag, verb) = if dry_run { ("--dry-run", "would be") } else { ("", "was") }
       lines = spare.map(number => "{numbered(number)} {verb} removed.\n").join("")
-      pruned = run_command("prune site --keep {keep} {flag}")
+      pruned =
+        run_command("prune site --keep {keep} {flag} {if damaged { "--damaged" } else { "" }}")
       if @is_intact(@active) {
         stdout = if spare.is_empty() { "Nothing to remove.\n" } else { lines }
         expect pruned == CommandResult { stdout }
@@ -1536,5 +1545,101 @@ test "the highest set stays if its number can't be marked as used" with scenario
     expect stopped.stderr.starts_with("standby: couldn't remove set-000005: ")
     expect stopped.exit_code == 1 and stopped.stdout == "set-000004 was removed.\n"
     expect names_in_site().has("set-000005")
+  })
+}
+
+test "a set that turns bad or good during prune is either counted or removed, and never both"
+    with scenarios {
+  set_time_limit(300s)
+  last_operation = 200
+  with_tool(three_days(), () => {
+    (first_mode, later_mode) = each((0o600, 0), (0, 0o600))
+    set_mode("site/set-000002/set.json", first_mode)
+
+    operation = each(1..=last_operation)
+    (pruned, changed) = sim.pause_at_file_operation(
+      operation,
+      1m,
+      () => run_command("prune site --keep 2 --damaged"),
+      _ => if read_file("site/set-000002/set.json") is not none {
+        set_mode("site/set-000002/set.json", later_mode)
+      },
+    )
+    if operation == last_operation { expect changed is none }  // So none was left out.
+
+    expect pruned == removals([1]) or pruned == removals([2])
+  })
+}
+
+test "whatever fails during --damaged, sets that verify stay, and no number is used again"
+    with scenarios {
+  set_time_limit(600s)
+  with_tool(damaged_at_top() + export_files("branch", 9), () => {
+    if each(false, true) {
+      // A run was killed before its mark was on disk.
+      main_host().run_function(() => io.create_new("site/.used-set-000005", none).close())
+    }
+
+    has_disk_errors = each(false, true)
+    except: List<sim.FaultKind> = if has_disk_errors { [] } else { [:error] }
+    pruned = simulate(except: except, () => run_command(prune_damaged))
+
+    // After a kill, the simulation may cut the power once the first of these has ended.
+    for _ in 0..2 {
+      listed = run_command("list site")
+      expect listed.exit_code == 0
+      expect not listed.stderr.contains("set-000001") and not listed.stderr.contains("set-000002")
+      for line in pruned.stdout.lines() { expect not listed.stdout.contains(line.cut(' ').0) }
+    }
+
+    if pruned.exit_code != 0 { expect run_command(prune_damaged).exit_code == 0 }
+    scenarios.power_loss()
+
+    // A set that can't be read is damaged, so disk errors may cost any but the active one.
+    left = [1, 2, 3].filter(day => {
+      day == 3 or not has_disk_errors or names_in_site().has(numbered(day))
+    })
+
+    expect names_in_site() == [".used-set-000005", "ACTIVE"] + left.map(day => numbered(day))
+    for day in left {
+      expect stored_set(numbered(day), day).all(((path, text)) => read_file(path) == text)
+    }
+
+    expect run_command("{stage_command} --allow-older").stdout
+      .ends_with("set-000006 was copied and verified, and is active.\n")
+  })
+}
+
+test "--damaged takes turns with stage and with another prune" with scenarios {
+  set_time_limit(300s)
+  (first, second) = each(
+    (prune_damaged, stage_command),
+    (stage_command, prune_damaged),
+    (prune_damaged, prune_damaged),
+  )
+  with_tool(night_site() + export_files("branch", 9) + [("site/set-000002", "a file")], () => {
+    check_concurrent(first, second, reads: ["list site"])
+  })
+}
+
+test "list doesn't take a new set for the damaged one that was pruned meanwhile" with scenarios {
+  set_time_limit(300s)
+  last_operation = 100
+  with_tool(night_site() + export_files("branch", 9) + [("site/set-000002", "a file")], () => {
+    before = run_command("list site")
+    operation = each(1..=last_operation)
+    (listed, after) = sim.pause_at_file_operation(
+      operation,
+      1m,
+      () => run_command("list site"),
+      _ => {
+        expect run_command(prune_damaged) == removals([2])
+        expect run_command(stage_command).exit_code == 0
+        run_command("list site")
+      },
+    )
+    if operation == last_operation { expect after is none }  // So none was left out.
+
+    expect listed == before or listed == after
   })
 }

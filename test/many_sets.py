@@ -77,4 +77,19 @@ for reader in readers:
     assert {line for line in finish(reader) if "damaged" in line} <= damaged
 
 assert sorted(os.listdir(site)) == ["ACTIVE", name(SETS - 2), name(SETS - 1), name(SETS)]
+
+# The garbled set is still above the active one, and now it's not the only damaged one there.
+for number in range(SETS + 1, 2 * SETS):
+    shutil.copytree(site / name(SETS - number % 2), site / name(number))
+os.mkfifo(site / name(2 * SETS))
+(site / name(2 * SETS + 1)).symlink_to("../in")
+
+pruned = run("prune", "site", "--keep", "2", "--damaged")
+gone = [*range(SETS, 2 * SETS + 1, 2), 2 * SETS + 1]
+assert pruned == [f"{name(number)} was removed." for number in gone]
+listed = run("list", "site")
+assert len(listed) == SETS // 2 + 2 and all("intact" in line for line in listed)
+
+(site / name(2 * SETS - 1) / "set.json").unlink()
+assert run("stage", "in", "--to", "site")[-1].startswith(f"{name(2 * SETS + 2)} was copied")
 assert (export / "rows.csv").read_bytes() == rows
