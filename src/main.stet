@@ -311,6 +311,27 @@ fn prune(standby_path: Path, options: PruneOptions) {
     }
   }
 
+  // --damaged never costs a set that verified, and that would have been kept without it.
+  claim before pruning.remove(site, number) {
+    pruning.is_below_kept(site, number, options.keep) or pruning.never_verified(number)
+  }
+
+  // The highest number is still on record once its set is gone.
+  claim before pruning.remove(site, number) {
+    (any standby.latest_number(folder) returned highest {
+      folder.name == site.name and number < highest
+    })
+      or any pruning.mark_as_used(folder, marked) returned _ {
+        folder.name == site.name and marked == number
+      }
+  }
+
+  claim before pruning.mark_as_used(site, number) {
+    not options.dry_run
+      and was_locked(site, standby_path)
+      and pruning.can_go(site, number, options.keep, options.damaged)
+  }
+
   claim before pruning.free_leftovers(site) {
     not options.dry_run
       and was_locked(site, standby_path)

@@ -38,10 +38,23 @@ pub fn find_unneeded(site: io.Folder, keep: Keep, with_damaged: Bool) -> List<Si
     }
   }
 
+  claim if succeeds {
+    every number in result { is_below_kept(site, number, keep) or never_verified(number) }
+  }
+
   Findings { kept, damaged } = check_sets(site, keep, with_damaged)
-  standby.set_numbers(site).filter(number => {
-    (kept.size == keep and number < kept[keep - 1]) or (with_damaged and damaged.has(number))
-  })
+  cutoff = if kept.size == keep { kept[keep - 1] } else { 0 }
+  unneeded = standby.set_numbers(site)
+    .filter(number => number < cutoff or (with_damaged and damaged.has(number)))
+  prove every number in unneeded { number < cutoff or (with_damaged and damaged.has(number)) }
+  prove every higher in kept { cutoff <= higher }
+  prove every number in unneeded {
+    if number < cutoff { is_below_kept(site, number, keep) }
+  }
+
+  prove every number in damaged { was_found_damaged(site, number) and never_verified(number) }
+  prove was_active_and_intact(site, kept[0]) and not unneeded.has(kept[0])
+  unneeded
 }
 
 pub spec fn can_go(site: io.Folder, number: Size, keep: Int, with_damaged: Bool) -> Bool {
@@ -54,8 +67,12 @@ spec fn was_found_damaged(site: io.Folder, number: Size) -> Bool {
   }
 }
 
+pub spec fn never_verified(number: Size) -> Bool {
+  every standby.load_verified(_, name) returned _ { set_number(name) != number }
+}
+
 // The sets to keep are chosen just once, so they're the same for every set that's removed.
-spec fn is_below_kept(site: io.Folder, number: Int, keep: Int) -> Bool {
+pub spec fn is_below_kept(site: io.Folder, number: Int, keep: Int) -> Bool {
   check_sets.calls.size == 1 and any check_sets(_, _, _) returned found {
     found.kept.size == keep
       and count_as_kept(site, found.kept)
@@ -86,10 +103,28 @@ fn check_sets(site: io.Folder, keep: Keep, checks_above_active: Bool) -> Finding
     result.kept.size <= keep and count_as_kept(site, result.kept)
   }
 
+  claim if succeeds {
+    every number in result.damaged {
+      was_found_damaged(site, number) and never_verified(number) and not result.kept.has(number)
+    }
+  }
+
   active = verify_active(site)
   var kept: List<Size> = [active], damaged = Set<Size>()
-  for number in reverse standby.set_numbers(site) {
-    invariant kept.size <= keep and count_as_kept(site, kept)
+  numbers = standby.set_numbers(site)
+  for at, number in reverse numbers {
+    invariant kept.size <= keep and count_as_kept(site, kept) and kept[0] == active
+    invariant every standby.load_verified(_, name) returned _ {
+      set_number(name) is some(verified)
+        and not damaged.has(verified)
+        and (verified == active or every lower in numbers[..at] { lower < verified })
+    }
+
+    invariant every found in damaged {
+      was_found_damaged(site, found)
+        and not kept.has(found)
+        and every lower in numbers[..at] { lower < found }
+    }
 
     if kept.size < keep and number < kept[kept.size - 1] {
       if is_intact(site, number) { kept.push(number) } else { damaged.add(number) }
@@ -115,6 +150,13 @@ fn is_intact(site: io.Folder, number: Size) -> Bool {
 
 // A new set is numbered after the highest, so that one has to leave a mark before it's removed.
 pub fn mark_as_used(site: io.Folder, number: Size) {
+  claim if succeeds { was_marked(site, number) }
+  claim before io.Folder.create_new(folder, path, _, _, _) {
+    folder.name == site.name and path == standby.used_mark(number)
+  }
+
+  claim never uses files except [files.read, io.Folder.create_new, io.File.close, io.Folder.sync]
+
   mark = standby.used_mark(number)
   {
     // A run that was interrupted may have made the mark, but not synced it.
@@ -123,6 +165,18 @@ pub fn mark_as_used(site: io.Folder, number: Size) {
   } catch e {
     fail Failure.not_removed(number, e)
   }
+}
+
+// The mark was made or found, and the folder was synced.
+spec fn was_marked(site: io.Folder, number: Size) -> Bool {
+  mark = standby.used_mark(number)
+  standby.was_path_synced(site, "")
+    and ((any io.Folder.create_new(folder, path, _, _, _) returned _ {
+      folder.name == site.name and path == mark
+    })
+      or any io.Folder.exists(folder, path) returned true {
+        folder.name == site.name and path == mark
+      })
 }
 
 pub fn remove(site: io.Folder, number: Size) {

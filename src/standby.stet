@@ -74,6 +74,13 @@ pub fn stage(standby: io.Folder, inbox: io.Folder, set: ExportSet, allow_older: 
       })
   }
 
+  // A new set never takes a number that's in use, or marked as used.
+  claim before add_set(_, _, _, name) {
+    any next_number(folder) returned number {
+      folder.name == standby.name and name == set_name(number)
+    }
+  }
+
   // Activating comes last, and the name that's reported is the one that was made active.
   claim before add_set(_, _, _, _) { activate never called }
   claim if succeeds { last activate(_, name) returned _ and name == result.name }
@@ -173,6 +180,14 @@ pub fn used_mark(number: Size) -> Text { "{used_prefix}{set_name(number)}" }
 
 // Returns the number after all that have been used, even by sets that are gone.
 fn next_number(standby: io.Folder) -> Size {
+  claim if succeeds {
+    any io.Folder.list_names(folder, path) returned names {
+      folder.name == standby.name
+        and path == ""
+        and every name in names { (set_number(name.trim_prefix(used_prefix)) else 0) < result }
+    }
+  }
+
   used = standby.list_names().filter_map(name => set_number(name.trim_prefix(used_prefix)))
   latest = used.max() else 0
 
@@ -182,7 +197,19 @@ fn next_number(standby: io.Folder) -> Size {
 
 // Returns the numbers of all that has a set's name, lowest first.
 pub fn set_numbers(standby: io.Folder) -> List<Size> {
-  standby.list_names().filter_map(name => set_number(name)).sorted()
+  claim if succeeds {
+    every later in 0..result.size {
+      every earlier in 0..later { result[earlier] < result[later] }
+    }
+  }
+
+  claim if succeeds {
+    every number in result { set_number(set_name(number)) == number }
+  }
+
+  var numbers = standby.list_names().filter_map(name => set_number(name)).sorted()
+  numbers.dedup()  // A listing isn't promised to have each name just once.
+  numbers
 }
 
 // Returns 0 if there are no sets.
