@@ -46,6 +46,7 @@ A manifest whose `exported_at` is more than 24 hours after this machine's clock 
     set-000001/                         the previous set
     set-000002/set.json                 which exports the set has
     set-000002/exports/SYSTEM/EXPORT/   a plain copy of each, to recover from
+    .used-set-000003                    an empty file, if prune has removed the highest set
 
 The folder has to exist already. A set is copied under a hidden name, synced and verified before it gets its number, and only then is ACTIVE replaced. After a failure or a crash, just run `stage` again. If the latest set already holds the chosen exports, it's verified and not copied again.
 
@@ -66,8 +67,18 @@ None of this needs the exports folder or goes by the clock.
 3. To see a set's exports and check it, whatever state ACTIVE is in, run `standby verify STANDBY --set set-000004`.
 4. Run `standby activate STANDBY --set set-000004 --allow-older`. It verifies the set, and always refuses a damaged one. It needs `--allow-older` wherever `stage` would for the same exports. A refusal changes nothing.
 
-## Removing old sets
+## Removing old and damaged sets
 `standby prune STANDBY --keep N` counts intact sets downwards by number, with the active set as the first. It removes every set below the Nth, intact or not, lowest first. Sets above the active one and names that aren't a set's stay, and links are removed but never followed. With fewer than N, it removes no set. With no intact active set, it changes nothing and fails. `--dry-run` makes the same checks, and says what would be removed.
+
+With `--damaged`, it also removes every set that `list` would call damaged, even among the kept ones or above the active one, and even with fewer than N intact sets. They all go in one order, lowest first. It still needs `--keep` and an intact active set.
+
+**Run `list` first, to see why each set is damaged.** A set that can't be read in that run counts as damaged, even if its data is good and the cause is a wrong permission or a passing disk fault. `prune` doesn't give the reasons, so mend what you can before you run it.
+
+    standby list STANDBY
+    standby prune STANDBY --keep 3 --damaged --dry-run
+    standby prune STANDBY --keep 3 --damaged
+
+Before the highest set is removed, an empty file such as .used-set-000006 is made, so that its number is never given to another set. Leave those files there.
 
 A set is renamed, as to .removing-set-000001, before anything in it is removed. So after a crash, just run `prune` again, which frees what was left. If a removal fails, `prune` stops and names the set. Mend the cause, such as a write-protected folder, and run it again.
 
@@ -81,7 +92,7 @@ A set is renamed, as to .removing-set-000001, before anything in it is removed. 
 - A set doesn't withstand deliberate changes. For example, if a system that no other relies on is removed from both set.json and the set's folders, the rest counts as intact.
 - Copies keep their modes, but belong to the account that stages them, and its group. So only that account can recover from a private export.
 - Old sets stay until `prune` is run, so do that before the standby disk fills.
-- A new set is numbered after the highest one, which `prune` never removes. If that's removed by hand, numbers can be used again.
+- A new set is numbered after the highest set or .used- file. If that's removed by hand, numbers can be used again.
 
 ## What's proved, and what's only tested
 Proved, for whatever exports were found:
@@ -96,6 +107,7 @@ Proved about staging:
 - The set that's staged is the one that was chosen from the exports folder, and its preview was printed first.
 - A new set is copied, synced to disk and verified, in that order, before it gets its number. Verification takes a matching checksum for every listed file.
 - Verification lists every folder that leads to a copied file, and passes only if each name there is a copied file, a folder that leads to one, or harmless.
+- A new set's number is above that of every set and .used- file that was found.
 - Only a numbered set that this run has verified is made active. Its name is what's written to ACTIVE, in one durable step. A set that's reused isn't synced again, since the run that numbered it did that.
 - Copying only writes in the unfinished set, nothing else is renamed or removed, and the only other file that's written is ACTIVE. `stage` only writes once it has found that neither folder is inside the other.
 - Without `--allow-older` on the command line, a set gets a number or is made active only if it has every system of the active set that was read, and no export that's older, has a lower number or was made earlier. If ACTIVE is missing, the same goes for the latest set. That comparison refuses a set only for one of those reasons.
@@ -105,12 +117,15 @@ Proved about staging:
 Proved about stored sets:
 - `preview`, `list` and `verify` never write or take the lock. The other commands open nothing for writing but the standby folder that their command line names.
 - `activate` only writes ACTIVE, and only once it has verified the set that was asked for. Without `--allow-older`, that set has passed the same comparison as in `stage`.
-- `prune` removes a set only if it has verified N different higher ones, none of which it removes. The highest of those is the active set, and ACTIVE has been synced to disk.
-- `prune` only deletes under a .removing- name, which is never a set's, and only once the rename has been synced. It renames and deletes nothing in a dry run, or without a verified active set.
+- `prune` removes a set only once it has verified the active set, which it never removes, and ACTIVE has been synced to disk.
+- Without `--damaged`, it removes a set only if it has verified N different higher ones, none of which it removes. The highest of those is the active set.
+- With `--damaged`, any other set that it removes has failed its check in that run, and never passed it.
+- It removes the highest set only once it has made or found that number's .used- file, and the folder has been synced.
+- `prune` only deletes under a .removing- name, which is never a set's, and only once the rename has been synced. It makes, renames and deletes nothing in a dry run, or without a verified active set.
 - `list` only finds a set intact if it has verified it.
 - `list`, `activate` and `prune` never read the date or the time of day.
 
-Only tested: that `prune` removes all that it should and in order, that a pruned number isn't used again, that a good set does get activated, what `list` prints and exits with, and what `list` and `verify` do about a set that's pruned meanwhile.
+Only tested: that `prune` removes all that it should and in order, that `stage` reads a .used- file's name as `prune` wrote it, so that a pruned number isn't used again, that a good set does get activated, what `list` prints and exits with, and what `list` and `verify` do about a set that's pruned meanwhile.
 
 Checked whenever a stored set is read back, with a proof that the checks aren't skipped: it's consistent, and has every system whose folder is in it.
 
