@@ -99,9 +99,9 @@ Proved, for whatever exports were found:
 - The chosen set has one export from each system, and none relies on a later sequence number than its partner contains.
 - If any set is consistent then one is chosen, and no consistent set has a newer export from any system. Ties go by time, and then by name.
 - Every export that's newer than the chosen one has a step back. If there's no consistent set, every export of the system that ran out has one.
-- Both halves of each step are true, whether or not there's a consistent set. The export really had read that far. The partner's export that's named is its newest that earlier steps have left, and ends where the step says, which is too soon. A step says that a partner has no exports only if there's no such system.
+- Each step's reason is true, whether or not there's a consistent set. The export really had read that far, and the partner's export really ends sooner, where the step says. That export is the partner's newest one that hasn't been stepped past. A step says that a partner has no exports only if there's no such system.
 
-These stop at the lists that the picker takes and returns. Finding the exports, reading their manifests and wording the preview are only tested.
+Finding the exports, reading their manifests and wording the preview are only tested.
 
 Proved about staging:
 - The set that's staged is the one that was chosen from the exports folder, and its preview was printed first.
@@ -110,26 +110,35 @@ Proved about staging:
 - A new set's number is above that of every set and .used- file that was found.
 - Only a numbered set that this run has verified is made active. Its name is what's written to ACTIVE, in one durable step. A set that's reused isn't synced again, since the run that numbered it did that.
 - Copying only writes in the unfinished set, nothing else is renamed or removed, and the only other file that's written is ACTIVE. `stage` only writes once it has found that neither folder is inside the other.
-- Without `--allow-older` on the command line, a set gets a number or is made active only if it has every system of the active set that was read, and no export that's older, has a lower number or was made earlier. If ACTIVE is missing, the same goes for the latest set. That comparison refuses a set only for one of those reasons.
-- The active set is read from the folder that ACTIVE names, and the `verify` command succeeds only if it has verified that set, or the one that `--set` names.
-- No export is staged that's dated more than 24 hours after the clock, which is read once the lock has been taken. The `verify` command never reads the clock, and nor does `stage` while it compares, reuses or copies a set.
+- Without `--allow-older`, a set is staged only after it's compared with the one that ACTIVE names, or with the latest set if ACTIVE is missing. It passes exactly when it has all of that set's systems, and no export that's older, has a lower number or was made earlier. If that set can't be read, nothing is staged.
+- No export is staged that's dated more than 24 hours after the clock, which is read once the lock has been taken. `stage` doesn't read the clock while it compares, reuses or copies a set.
 
 Proved about stored sets:
 - `preview`, `list` and `verify` never write or take the lock. The other commands open nothing for writing but the standby folder that their command line names.
+- The `verify` command's check passes only if it has verified the active set, or the set that it was asked for.
 - `activate` only writes ACTIVE, and only once it has verified the set that was asked for. Without `--allow-older`, that set has passed the same comparison as in `stage`.
 - `prune` removes a set only once it has verified the active set, which it never removes, and ACTIVE has been synced to disk.
 - Without `--damaged`, it removes a set only if it has verified N different higher ones, none of which it removes. The highest of those is the active set.
-- With `--damaged`, any other set that it removes has failed its check in that run, and never passed it.
-- It removes the highest set only once it has made or found that number's .used- file, and the folder has been synced.
+- With `--damaged`, it may also remove a set that failed its check in that run and never passed it, but no other. That a good set passes is only tested.
+- Before it removes the set that it takes to be the highest, it has made or found that number's .used- file. It also syncs that file's name to disk first, but no proof or test checks that order.
 - `prune` only deletes under a .removing- name, which is never a set's, and only once the rename has been synced. It makes, renames and deletes nothing in a dry run, or without a verified active set.
 - `list` only finds a set intact if it has verified it.
-- `list`, `activate` and `prune` never read the date or the time of day.
-
-Only tested: that `prune` removes all that it should and in order, that `stage` reads a .used- file's name as `prune` wrote it, so that a pruned number isn't used again, that a good set does get activated, what `list` prints and exits with, and what `list` and `verify` do about a set that's pruned meanwhile.
+- `list`, `verify`, `activate` and `prune` never read the date or the time of day.
 
 Checked whenever a stored set is read back, with a proof that the checks aren't skipped: it's consistent, and has every system whose folder is in it.
 
-These stop at the calls of Stet's file library, which has to sync, rename and save as it says. Only tested: copying and hashing the bytes, the copies' modes, writing and parsing set.json, parsing a stored set's manifests, which path a message names, whether a bad checksum is blamed on the original or its copy, and that a good set does get staged and called intact, even with harmless names or a time just 24 hours ahead. So are kills, power cuts and disk faults at each file operation, and two commands at once. The lock is proved to be taken before `stage` reads the exports, or `activate` or `prune` a set, but holding it to the end is only tested.
+The proofs trust Stet's file library to sync, rename and save as it says.
+
+Only tested:
+- That a good set gets staged, called intact and activated, even with harmless names or a time just 24 hours ahead.
+- That `prune` removes all that it should, and in order.
+- Reading the numbers in the names of sets and .used- files, and finding which set is the highest, or latest. So it's only tested that a pruned number isn't used again.
+- That `verify` checks the folder and the set on its command line.
+- Exit codes and messages, including what `list` prints, and whether a bad checksum is blamed on the original or its copy.
+- Copying and hashing the bytes, the copies' modes, writing and parsing set.json, and parsing a stored set's manifests.
+- Kills, power cuts and disk faults at each file operation.
+- Two commands at once, including what `list` and `verify` do about a set that's pruned meanwhile.
+- That the lock is held to the end. It's proved to be taken before `stage` reads the exports, and before `activate` or `prune` reads a set.
 
 Three tests compare the whole program with a plain model. One checks the preview's choice and each of its steps against a search of every combination. Another makes many runs to one standby folder, with ties, older exports and a lost ACTIVE. The third activates, damages, prunes and lists sets.
 
