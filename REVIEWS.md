@@ -28,3 +28,24 @@ The code is right in each case below. But in a scratch copy, these slips left al
 - The highest set's number is worked out one too high, so that no .used- file is made. The tests caught this.
 - A good set fails its check, so that `--damaged` removes it. The tests caught this.
 - `verify --set` checks another set than the one named, or `verify` exits with 0 after a failed check. The tests caught both.
+
+## 2027-01-08, at 7492b75
+No bug was found. This review looked where the one above didn't, and left what's called proved alone.
+
+Tried on the built program:
+- 14,665 runs of `stage`, `activate`, `prune`, `list` and `verify`, each with one of four errors or a kill injected into one real file call, and then run again. No stored set or export changed, and ACTIVE always named the old set or the new one. The only good set that was wrongly removed went as in point 1 above.
+- A process that's held to file modes (root with no capabilities): read-only exports and sites, unreadable folders, and five umasks. Also a limit of 16 open files, a limit on file size, and output that's closed or full.
+- Options in other orders and repeated, folders reached through links and `..`, odd names for the standby folder, and 17 values of TZ.
+- Newlines and direction marks in names, listed files called ACTIVE or set.json, a path 300 folders deep, an export of 30,000 folders (2.3 s), and odd spellings of numbers and times.
+
+Not tried: real power cuts, a second account, and real network shares. Some of a share's refusals were injected instead. Without folder locks or syncs, `stage` and `prune` stop with an error.
+
+### For the owner to decide
+These add to the seven above. Each could hurt, and the worst comes first.
+1. **A file that's kept private by an ACL is copied so that a group can read it.** The original had mode 0600, and an ACL that let one more account read it, as one might for the staging account. Its group had no access, but such a file's mode shows as 0640. The copy had mode 0640 and no ACL, so the staging account's group can read it. That keeps the mode, as NOTES.md says, but README.md says that only the staging account can recover from a private export.
+2. **An export's empty folders are left out, with no warning.** With an empty pg_tblspc/ in an export, `stage` succeeded and the copy lacked it. A manifest can't list a folder, and making it in the set by hand made `verify` fail. Some systems, such as PostgreSQL, won't start without their empty folders.
+3. **Two machines that share a standby folder may not wait for one another.** Stet's page on `io.lock` says that a folder's lock on NFS or SMB may only keep out programs on the same machine, and README.md gives no such limit. This was only imitated, by making one command's lock do nothing. `activate` then fell back to set-000001 while `prune --keep 1` removed it. Both exited with 0, and ACTIVE named a set that was gone.
+4. **A set that I fell back from is later counted as one to keep.** I fell back from set-000003 to set-000002, and moved the unwanted export away. `stage` copied set-000002's exports again as set-000004, and `prune --keep 2` then kept the unwanted set as the only spare.
+5. **An export that's delivered in the wrong shape keeps the site on old data, with exit code 0.** A loose 2.zip wasn't mentioned at all. An export with MANIFEST.JSON, and one that was a folder too deep, were called still arriving, which has no time limit.
+6. **Anyone who can read the standby folder can hold up a fall back.** While another process held a shared `flock` on it, `activate` waited until that was released. It logs that it's waiting, but never gives up.
+7. **Memory grows with every export that's kept, chosen or not.** With 100,000 files in each manifest, `preview` took 1 GiB for 30 exports and 3 GiB for 90 (6.4 s). At that rate, a month of hourly ones would need about 24 GiB.
