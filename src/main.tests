@@ -1496,6 +1496,25 @@ test "--damaged removes a set that can't be read, and a link without following i
   })
 }
 
+test "--damaged keeps a set that it can't read, says why and fails" with scenarios {
+  rows = "site/set-000002/exports/branch/0102-0200/rows.csv"
+  with_tool(three_days(), () => {
+    set_mode(rows, 0)
+    before = files_in("site")
+    expect run_command("prune site --keep 3 --damaged {each("", "--dry-run")}") == CommandResult {
+      exit_code: 1,
+      stdout: "Nothing to remove.\n",
+      stderr: """
+        standby: set-000002 stays, because it couldn't be checked: "{rows}": access is denied
+        standby: not every set could be checked
+
+        """,
+    }
+
+    expect files_in("site") == before
+  })
+}
+
 // The third set is active, and the two above it are damaged.
 fn damaged_at_top() -> Files {
   three_days() + [("site/set-000004", "a file"), ("site/set-000005/exports/extra.csv", "")]
