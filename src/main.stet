@@ -316,6 +316,15 @@ fn prune(standby_path: Path, options: PruneOptions) {
     pruning.is_below_kept(site, number, options.keep) or pruning.never_verified(number)
   }
 
+  // Nor does it cost one that just couldn't be read.
+  claim before pruning.remove(site, number) {
+    pruning.is_below_kept(site, number, options.keep)
+      or any standby.load_verified(_, name) failed failure {
+        name == standby.set_name(number)
+          and if failure is io.Error(cause) { pruning.is_missing_or_of_wrong_kind(cause) }
+      }
+  }
+
   // The highest number is still on record once its set is gone.
   claim before pruning.remove(site, number) {
     (any standby.latest_number(folder) returned highest {

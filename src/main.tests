@@ -1515,6 +1515,24 @@ test "--damaged keeps a set that it can't read, says why and fails" with scenari
   })
 }
 
+test "whichever file call fails, --damaged costs no good set" with scenarios {
+  set_time_limit(300s)
+  last_call = 400
+  with_tool(three_days() + [("site/ACTIVE", "set-000002\n")], () => {
+    write_file("site/set-000001/exports/Thumbs.db", "")
+    before = files_in("site")
+
+    call = each(0..=last_call)
+    main_host().edit_disk(disk => { disk.failing_calls = [call] })
+    pruned = run_command(prune_damaged)
+    unmet = main_host().edit_disk(disk => replace(edit disk.failing_calls, []))
+    if call == last_call { expect not unmet.is_empty() }  // So none was left out.
+
+    expect files_in("site") == before
+    expect pruned.exit_code == if pruned.stderr == "" { 0 } else { 1 }
+  })
+}
+
 // The third set is active, and the two above it are damaged.
 fn damaged_at_top() -> Files {
   three_days() + [("site/set-000004", "a file"), ("site/set-000005/exports/extra.csv", "")]

@@ -67,6 +67,10 @@ spec fn was_found_damaged(site: io.Folder, number: Size) -> Bool {
   }
 }
 
+pub spec fn is_missing_or_of_wrong_kind(cause: io.Error) -> Bool {
+  cause.reason is :missing | :link | :is_folder | :not_folder | :not_file
+}
+
 pub spec fn never_verified(number: Size) -> Bool {
   every standby.load_verified(_, name) returned _ { set_number(name) != number }
 }
