@@ -15,6 +15,7 @@ None.
 9. Only a set that was just verified becomes active.
 10. After a kill, a power cut or a disk fault at any point, no partly removed set is left under a set's name.
 11. `--damaged` never costs me a set that verifies and that plain `prune` would have kept.
+12. A failure to read never makes `--damaged` remove a good set that plain `prune` would have kept.
 
 ## Other rules
 - The newer of two exports has the higher sequence number, then the later time, and then the name that sorts last.
@@ -37,13 +38,14 @@ None.
 - An export that was made before the active set's needs `--allow-older` even if its number is higher, since it may be from before the numbering started again.
 - If ACTIVE is missing, the chosen set is compared with the latest set, which is the one with the highest number.
 - If ACTIVE is there but can't be read, or the list or manifests of the set to compare with can't be, `stage` and `activate` need `--allow-older`.
-- A set's name is set- and a number that's padded with zeros to six digits, so set-4 and set-0000004 aren't. A file or a link with a set's name is a damaged set, and so is a set that can't be read.
+- A set's name is set- and a number that's padded with zeros to six digits, so set-4 and set-0000004 aren't. A file or a link with a set's name is a damaged set.
 - `activate` verifies before it compares, so it never suggests `--allow-older` for a damaged set.
 - `list` prints once it has checked everything, and shows the sets and the star as they are by then. It leaves out a set that was pruned meanwhile, and checks one that was staged meanwhile.
 - `verify --set` has one message for a set that was pruned, earlier or meanwhile, and for one that never existed.
 - If its set is pruned meanwhile, plain `verify` says so on standard error and starts again with the set that's active now, so it may print a second table.
-- `prune` only checks sets from the active one down to the Nth intact one, and with `--damaged` those above the active one too. It doesn't mention damaged ones that stay, or say why one that goes is damaged.
-- `prune` checks each set at most once, before it removes any. So with `--damaged`, a read that fails just that once is enough for a set to go.
+- `prune` only checks sets from the active one down to the Nth intact one, and with `--damaged` those above the active one too. Plain `prune` doesn't mention a set that fails its check.
+- `prune` checks each set at most once, before it removes any. A check ends at its first failure, so a damaged set stays if a read fails before the damage is found.
+- `--damaged` names the damaged sets and those that it couldn't check, lowest first, before it removes any. So if a removal fails, it may have named sets that it never reached.
 - Before `prune` removes the highest set, it leaves an empty file such as .used-set-000006, and `stage` numbers new sets after that. If the file can't be made, that's a failed removal, and the set stays. These files are never removed.
 - A set whose removal fails may already have lost its name. Until what's left of it can be freed, each `prune` that isn't a dry run names that set and removes no other.
 - An N of 2^63 or more is a wrong command line.

@@ -70,11 +70,12 @@ None of this needs the exports folder or goes by the clock.
 ## Removing old and damaged sets
 `standby prune STANDBY --keep N` counts intact sets downwards by number, with the active set as the first. It removes every set below the Nth, intact or not, lowest first. Sets above the active one and names that aren't a set's stay, and links are removed but never followed. With fewer than N, it removes no set. With no intact active set, it changes nothing and fails. `--dry-run` makes the same checks, and says what would be removed.
 
-With `--damaged`, it also removes every set that `list` would call damaged, even among the kept ones or above the active one, and even with fewer than N intact sets. They all go in one order, lowest first. It still needs `--keep` and an intact active set.
+With `--damaged`, it also removes every set whose check shows that something in it is missing, changed, malformed, inconsistent, added or of the wrong kind, such as a link. It does so even among the kept ones or above the active one, and even with fewer than N intact sets. They all go in one order, lowest first. It still needs `--keep` and an intact active set.
 
-**Run `list` first, to see why each set is damaged.** A set that can't be read in that run counts as damaged, even if its data is good and the cause is a wrong permission or a passing disk fault. `prune` doesn't give the reasons, so mend what you can before you run it.
+For each set that goes only because it's damaged, it gives the reason on standard error, which isn't a failure.
 
-    standby list STANDBY
+If a check ends in any other error, such as a wrong permission or a disk fault, the set may be good, although `list` calls it damaged. It isn't counted as intact, and it stays unless plain `prune` would remove it. `--damaged` names it and its error on standard error, does the rest of its work, and exits with 1. A dry run reports and exits in the same way.
+
     standby prune STANDBY --keep 3 --damaged --dry-run
     standby prune STANDBY --keep 3 --damaged
 
@@ -119,7 +120,7 @@ Proved about stored sets:
 - `activate` only writes ACTIVE, and only once it has verified the set that was asked for. Without `--allow-older`, that set has passed the same comparison as in `stage`.
 - `prune` removes a set only once it has verified the active set, which it never removes, and ACTIVE has been synced to disk.
 - Without `--damaged`, it removes a set only if it has verified N different higher ones, none of which it removes. The highest of those is the active set.
-- With `--damaged`, it may also remove a set that failed its check in that run and never passed it, but no other. That a good set passes is only tested.
+- With `--damaged`, it may also remove a set that failed its check in that run and never passed it, but no other. If that check ended in a file error, the error said that something is missing or of the wrong kind. It's only tested that a good set passes, and that a check which meets a file error ends in that error.
 - Before it removes the set that it takes to be the highest, it has made or found that number's .used- file. It also syncs that file's name to disk first, but no proof or test checks that order.
 - `prune` only deletes under a .removing- name, which is never a set's, and only once the rename has been synced. It makes, renames and deletes nothing in a dry run, or without a verified active set.
 - `list` only finds a set intact if it has verified it.

@@ -122,7 +122,7 @@ data ActivateOptions {
 
 data PruneOptions {
   keep: pruning.Keep,  // how many intact sets to keep, counting down from the active one
-  damaged: Bool,       // remove every damaged set too, even one that just can't be read
+  damaged: Bool,       // remove every damaged set too, but not one that just can't be read
   dry_run: Bool,       // say which sets would be removed, and change nothing
 }
 
@@ -135,6 +135,7 @@ PruneOptions is cli.Cli { keep as "--keep N" }
 table Refusal       | message: LogLine {
   no_consistent_set | "the exports have no consistent set"
   nested_folders    | "the exports folder and the standby folder can't be inside one another"
+  unchecked_sets    | "not every set could be checked"
 }
 
 Refusal is Shown {
@@ -316,15 +317,6 @@ fn prune(standby_path: Path, options: PruneOptions) {
     pruning.is_below_kept(site, number, options.keep) or pruning.never_verified(number)
   }
 
-  // Nor does it cost one that just couldn't be read.
-  claim before pruning.remove(site, number) {
-    pruning.is_below_kept(site, number, options.keep)
-      or any standby.load_verified(_, name) failed failure {
-        name == standby.set_name(number)
-          and if failure is io.Error(cause) { pruning.is_missing_or_of_wrong_kind(cause) }
-      }
-  }
-
   // The highest number is still on record once its set is gone.
   claim before pruning.remove(site, number) {
     (any standby.latest_number(folder) returned highest {
@@ -352,7 +344,8 @@ fn prune(standby_path: Path, options: PruneOptions) {
   site = io.Folder.open_to_edit(standby_path)
   _lock = site.lock()
 
-  unneeded = pruning.find_unneeded(site, options.keep, options.damaged)
+  pruning.Plan { unneeded, flaws } = pruning.find_unneeded(site, options.keep, options.damaged)
+  if options.damaged { report_flaws(flaws) }
   if options.dry_run {
     for number in unneeded {
       io.write_stdout("{standby.set_name(number)} would be removed.\n")
@@ -369,6 +362,20 @@ fn prune(standby_path: Path, options: PruneOptions) {
   }
 
   if unneeded.is_empty() { io.write_stdout("Nothing to remove.\n") }
+  if options.damaged and flaws.any((_, flaw) => flaw is :unreadable(_)) {
+    fail Refusal.unchecked_sets
+  }
+}
+
+fn report_flaws(flaws: Map<Size, pruning.Flaw>) {
+  for number in flaws.keys().sorted() {
+    name = standby.set_name(number)
+    match flaws[number] {
+      :damaged(reason) => Log.line("standby: {name} is damaged: {reason}")
+      :unreadable(cause) =>
+        Log.line("standby: {name} stays, because it couldn't be checked: {cause}")
+    }
+  }
 }
 
 spec fn was_locked(site: io.Folder, standby_path: Path) -> Bool {

@@ -1308,16 +1308,41 @@ type Step =
   | prune(keep: Small, damaged: Bool, dry_run: Bool)
   | damage(Number)
 
-data Site { sets: Map<Int, Held>, active: Int }
+data Site { sets: Map<Int, Held>, unreadable: List<Int>, active: Int }
 
 fn numbered(number: Int) -> Text { "set-00000{number}" }
 fn damage(number: Int) { write_file("site/{numbered(number)}/exports/extra.csv", "") }
 
-fn Site.is_intact(self, number: Int) -> Bool { @sets.get(number)?.is_damaged == false }
+fn branch_rows(number: Int, day: Int) -> Text {
+  "site/{numbered(number)}/exports/branch/010{day}-0200/rows.csv"
+}
+
+fn damage_line(number: Int, reason: Str) -> Text {
+  "standby: {numbered(number)} is damaged: {reason}\n"
+}
+
+fn denial_line(number: Int, path: Str) -> Text {
+  "standby: {numbered(number)} stays, because it couldn't be checked: \"{path}\": access is denied\n"
+}
+
+const unchecked_line = "standby: not every set could be checked\n"
+
+fn Site.is_intact(self, number: Int) -> Bool {
+  @sets.get(number)?.is_damaged == false and not @unreadable.has(number)
+}
+
+// A check reads the listed files before it looks for added ones.
+fn Site.flaw_line(self, number: Int) -> Text {
+  if @unreadable.has(number) {
+    return denial_line(number, branch_rows(number, @sets[number].day))
+  }
+
+  damage_line(number, "\"site/{numbered(number)}/exports/extra.csv\" was added to the set")
+}
 
 fn Site.can_spare(self, number: Int, keep: Int) -> Bool {
   @is_intact(@active)
-    and @sets.count((other, held) => number < other <= @active and not held.is_damaged) >= keep
+    and @sets.count((other, _) => number < other <= @active and @is_intact(other)) >= keep
 }
 
 fn Site.take_step(edit self, step: Step) {
@@ -1330,8 +1355,13 @@ fn Site.take_step(edit self, step: Step) {
       if is_allowed { @active = number }
     }
     :prune(keep, damaged, dry_run) => {
+      flawed = @sets.keys().filter(number => {
+        damaged and @is_intact(@active) and not @is_intact(number) and not @can_spare(number, keep)
+      })
+
+      unchecked = flawed.filter(number => @unreadable.has(number))
       spare = @sets.keys().filter(number => {
-        @can_spare(number, keep) or (damaged and @is_intact(@active) and not @is_intact(number))
+        @can_spare(number, keep) or (flawed.has(number) and not unchecked.has(number))
       })
 
       (flag, verb) = if dry_run { ("--dry-run", "would be") } else { ("", "was") }
@@ -1340,7 +1370,13 @@ fn Site.take_step(edit self, step: Step) {
         run_command("prune site --keep {keep} {flag} {if damaged { "--damaged" } else { "" }}")
       if @is_intact(@active) {
         stdout = if spare.is_empty() { "Nothing to remove.\n" } else { lines }
-        expect pruned == CommandResult { stdout }
+        stderr = flawed.map(number => @flaw_line(number)).join("")
+        expect pruned
+          == if unchecked.is_empty() {
+            CommandResult { stdout, stderr }
+          } else {
+            CommandResult { exit_code: 1, stdout, stderr: stderr + unchecked_line }
+          }
       } else {
         expect pruned.exit_code == 1 and pruned.stdout == ""
       }
@@ -1364,17 +1400,20 @@ fn Site.listed(self) -> List<Text> {
 
 test "list, activate and prune match a model, whatever the clock says" (
   holdings: Holdings,
+  denied: [Number?; 2],
   steps: [Step; 5],
   is_clock_wrong: Bool,
 ) with scenarios {
   with_tool([("site/ACTIVE", numbered(holdings.size))], () => {
     if is_clock_wrong { scenarios.move_clock(scenarios.day * -3650) }
 
-    var site = Site { sets: Map(), active: holdings.size }
+    unreadable = denied.filter_map(number => Int(try number))
+    var site = Site { sets: Map(), unreadable, active: holdings.size }
     for at, held in holdings {
       site.sets[at + 1] = held
       receive(stored_set(numbered(at + 1), held.day))
       if held.is_damaged { damage(at + 1) }
+      if unreadable.has(at + 1) { set_mode(branch_rows(at + 1, held.day), 0) }
     }
 
     for step in steps {
@@ -1431,22 +1470,33 @@ fn after_disk_trouble() -> Files {
   ]
 }
 
-fn removals(numbers: [Int], verb: Str = "was") -> CommandResult {
-  CommandResult { stdout: numbers.map(number => "{numbered(number)} {verb} removed.\n").join("") }
+fn removals(numbers: [Int], verb: Str = "was", reasons: Str = "") -> CommandResult {
+  lines = numbers.map(number => "{numbered(number)} {verb} removed.\n")
+  CommandResult { stdout: lines.join(""), stderr: reasons }
+}
+
+fn not_folder_line(number: Int) -> Text {
+  damage_line(number, "\"site/{numbered(number)}\": it isn't a folder")
 }
 
 test "--damaged removes the damaged sets too, wherever they are" with scenarios {
+  garbled = damage_line(2, "\"{branch_rows(2, 2)}\" doesn't match its checksum")
+  reasons = damage_line(
+    4,
+    "\"site/set-000004/exports/branch/0104-0200/extra.csv\" was added to the set",
+  ) + not_folder_line(6)
   with_tool(after_disk_trouble(), () => {
     before = files_in("site")
     expect run_command("prune site --keep 9") == CommandResult { stdout: "Nothing to remove.\n" }
     expect run_command("prune site --keep 2 --damaged --dry-run")
-      == removals([1, 2, 4, 6], "would be")
+      == removals([1, 2, 4, 6], "would be", reasons)
 
     refused = run_command("prune site --damaged")
     expect refused.exit_code == 2 and refused.stdout == "" and refused.stderr.contains("--keep")
     expect files_in("site") == before
 
-    expect run_command("prune site --keep 9 --damaged") == removals([2, 4, 6])
+    expect run_command("prune site --keep 9 --damaged")
+      == removals([2, 4, 6], "was", garbled + reasons)
     expect run_command("list site") == CommandResult {
       stdout: """
           set-000007  intact   oldest export 2025-01-07 02:00 +0000
@@ -1484,15 +1534,20 @@ test "--damaged removes nothing if the active set is damaged" with scenarios {
 
 const prune_damaged = "prune site --keep 9 --damaged"
 
-test "--damaged removes a set that can't be read, and a link without following it" with scenarios {
+test "--damaged goes on past an unreadable set, and removes a link without following it"
+    with scenarios {
+  reasons = denial_line(1, "site/set-000001/set.json")
+    + damage_line(4, "\"site/set-000004\": it's a symbolic link, which isn't followed")
+    + unchecked_line
   with_tool(three_days() + stored_set("set-000005", 5), () => {
     set_mode("site/set-000001/set.json", 0)
     add_link("site/set-000004", each("set-000003", "set-000005", "nowhere"))
-    before = [2, 3, 5].map(number => files_in("site/{numbered(number)}"))
+    before = [1, 2, 3, 5].map(number => files_in("site/{numbered(number)}"))
 
-    expect run_command(prune_damaged) == removals([1, 4])
-    expect names_in_site() == ["ACTIVE", "set-000002", "set-000003", "set-000005"]
-    expect [2, 3, 5].map(number => files_in("site/{numbered(number)}")) == before
+    expect run_command(prune_damaged)
+      == CommandResult { ..removals([4], "was", reasons), exit_code: 1 }
+    expect names_in_site() == ["ACTIVE", "set-000001", "set-000002", "set-000003", "set-000005"]
+    expect [1, 2, 3, 5].map(number => files_in("site/{numbered(number)}")) == before
   })
 }
 
@@ -1512,6 +1567,63 @@ test "--damaged keeps a set that it can't read, says why and fails" with scenari
     }
 
     expect files_in("site") == before
+  })
+}
+
+test "--damaged says why each set goes" with scenarios {
+  lost: List<Text> = [branch_rows(3, 3), "site/set-000004/set.json", branch_rows(6, 6)]
+  stored = [1, 2, 3, 4, 6, 7].flat_map(day => stored_set(numbered(day), day))
+  files = stored.filter(((path, _)) => not lost.has(path)) + [
+    ("site/ACTIVE", "set-000007\n"),
+    ("site/set-000002/exports/branch/0102-0200/rows2.csv", "extra\n"),
+    ("site/set-000005", "not a set\n"),
+    ("{branch_rows(6, 6)}/inner.csv", "branch up to 6\n"),
+  ]
+  reasons = damage_line(
+    2,
+    "\"site/set-000002/exports/branch/0102-0200/rows2.csv\" was added to the set",
+  )
+    + damage_line(3, "\"{lost[0]}\": no such file or folder")
+    + damage_line(4, "\"{lost[1]}\": no such file or folder")
+    + not_folder_line(5)
+    + damage_line(6, "\"{lost[2]}\": it's a folder")
+  with_tool(files, () => {
+    for (flag, verb) in [("--dry-run", "would be"), ("", "was")] {
+      expect run_command("prune site --keep 3 --damaged {flag}")
+        == removals([2, 3, 4, 5, 6], verb, reasons)
+    }
+  })
+}
+
+// Expects that --damaged removes just the second set, for the reason that `list` gives.
+fn expect_second_set_to_go() {
+  reason = run_command("list site").stderr
+  expect reason.starts_with("standby: set-000002 is damaged: ")
+  expect run_command(prune_damaged) == removals([2], "was", reason)
+}
+
+test "--damaged removes a set in which anything is missing or replaced" with scenarios {
+  path = "site/set-000002/" + each(
+    "set.json",
+    "exports",
+    "exports/branch",
+    "exports/branch/0102-0200",
+    "exports/branch/0102-0200/manifest.json",
+    "exports/branch/0102-0200/rows.csv",
+  )
+  with_tool(three_days(), () => {
+    main_host().run_function(() => io.Folder.open_to_edit(".").remove_tree(path))
+    if each(false, true) { add(path, each(Addition.file, :link, :pipe, :empty_folder)) }
+    expect_second_set_to_go()
+  })
+}
+
+test "--damaged removes a set whose list has a name that no folder can have" with scenarios {
+  name: Text = each("", ".", "..", "a//b", `a\u0000`, "a".repeat(300))
+  with_tool(three_days(), () => {
+    listed = read_file(second_list) else panic("the set has a list")
+    write_file(second_list, listed.replace("0102-0200", name))
+    expect_second_set_to_go()
   })
 }
 
@@ -1538,17 +1650,22 @@ fn damaged_at_top() -> Files {
   three_days() + [("site/set-000004", "a file"), ("site/set-000005/exports/extra.csv", "")]
 }
 
+fn reasons_at_top() -> Text {
+  not_folder_line(4) + damage_line(5, "\"site/set-000005/set.json\": no such file or folder")
+}
+
 test "the highest set's number isn't used again once --damaged has removed it" with scenarios {
   with_tool(damaged_at_top() + morning(), () => {
     before = files_in("site")
-    expect run_command("{prune_damaged} --dry-run") == removals([4, 5], "would be")
+    expect run_command("{prune_damaged} --dry-run")
+      == removals([4, 5], "would be", reasons_at_top())
     expect files_in("site") == before
 
     if each(false, true) {
       main_host().edit_disk(disk => { disk.free_bytes = 0 })
     }
 
-    expect run_command(prune_damaged) == removals([4, 5])
+    expect run_command(prune_damaged) == removals([4, 5], "was", reasons_at_top())
     expect run_command(prune_command) == removals([1, 2])
     expect names_in_site() == [".used-set-000005", "ACTIVE", "set-000003"]
 
@@ -1562,9 +1679,9 @@ test "the highest set's number isn't used again once --damaged has removed it" w
 test "--damaged stops at a set that it can't remove, until it can" with scenarios {
   with_tool(damaged_at_top(), () => {
     set_mode("site/set-000005/exports", 0)
-    for stdout in ["set-000004 was removed.\n", ""] {
+    for (stdout, reasons) in [("set-000004 was removed.\n", reasons_at_top()), ("", "")] {
       stopped = run_command(prune_damaged)
-      expect stopped.stderr.starts_with("standby: couldn't remove set-000005: ")
+      expect stopped.stderr.starts_with("{reasons}standby: couldn't remove set-000005: ")
       expect stopped.exit_code == 1 and stopped.stdout == stdout
     }
 
@@ -1579,10 +1696,23 @@ test "the highest set stays if its number can't be marked as used" with scenario
   with_tool(damaged_at_top(), () => {
     main_host().edit_disk(disk => { disk.denied = ["site/.used-set-000005"] })
     stopped = run_command(prune_damaged)
-    expect stopped.stderr.starts_with("standby: couldn't remove set-000005: ")
+    expect stopped.stderr.starts_with("{reasons_at_top()}standby: couldn't remove set-000005: ")
     expect stopped.exit_code == 1 and stopped.stdout == "set-000004 was removed.\n"
     expect names_in_site().has("set-000005")
   })
+}
+
+const second_list = "site/set-000002/set.json"
+
+// Spoils or mends it, by its mode or else by its first byte.
+fn set_second_list(is_bad: Bool, by_mode: Bool) {
+  if by_mode {
+    set_mode(second_list, if is_bad { 0 } else { 0o600 })
+  } else {
+    main_host().edit_disk(disk => {
+      disk.files[second_list][0] = if is_bad { '?' } else { '{' }
+    })
+  }
 }
 
 test "a set that turns bad or good during prune is either counted or removed, and never both"
@@ -1590,21 +1720,26 @@ test "a set that turns bad or good during prune is either counted or removed, an
   set_time_limit(300s)
   last_operation = 200
   with_tool(three_days(), () => {
-    (first_mode, later_mode) = each((0o600, 0), (0, 0o600))
-    set_mode("site/set-000002/set.json", first_mode)
+    (is_denied, is_bad_first) = (each(false, true), each(false, true))
+    set_second_list(is_bad_first, is_denied)
 
     operation = each(1..=last_operation)
     (pruned, changed) = sim.pause_at_file_operation(
       operation,
       1m,
       () => run_command("prune site --keep 2 --damaged"),
-      _ => if read_file("site/set-000002/set.json") is not none {
-        set_mode("site/set-000002/set.json", later_mode)
-      },
+      _ => if read_file(second_list) is not none { set_second_list(not is_bad_first, is_denied) },
     )
     if operation == last_operation { expect changed is none }  // So none was left out.
 
-    expect pruned == removals([1]) or pruned == removals([2])
+    if_found_bad = if is_denied {
+      stderr = denial_line(2, second_list) + unchecked_line
+      CommandResult { exit_code: 1, stdout: "Nothing to remove.\n", stderr }
+    } else {
+      removals([2], "was", damage_line(2, "\"{second_list}\" is damaged"))
+    }
+
+    expect pruned == removals([1]) or pruned == if_found_bad
   })
 }
 
@@ -1629,16 +1764,15 @@ test "whatever fails during --damaged, sets that verify stay, and no number is u
       for line in pruned.stdout.lines() { expect not listed.stdout.contains(line.cut(' ').0) }
     }
 
+    // If just the fourth set couldn't be checked, it has become the highest, and needs a mark too.
+    var marks: List<Text> = [".used-set-000005"]
+    if names_in_site().last() == "set-000004" { marks.insert(0, ".used-set-000004") }
+
     if pruned.exit_code != 0 { expect run_command(prune_damaged).exit_code == 0 }
     scenarios.power_loss()
 
-    // A set that can't be read is damaged, so disk errors may cost any but the active one.
-    left = [1, 2, 3].filter(day => {
-      day == 3 or not has_disk_errors or names_in_site().has(numbered(day))
-    })
-
-    expect names_in_site() == [".used-set-000005", "ACTIVE"] + left.map(day => numbered(day))
-    for day in left {
+    expect names_in_site() == marks + ["ACTIVE"] + [1, 2, 3].map(day => numbered(day))
+    for day in [1, 2, 3] {
       expect stored_set(numbered(day), day).all(((path, text)) => read_file(path) == text)
     }
 
@@ -1670,7 +1804,7 @@ test "list doesn't take a new set for the damaged one that was pruned meanwhile"
       1m,
       () => run_command("list site"),
       _ => {
-        expect run_command(prune_damaged) == removals([2])
+        expect run_command(prune_damaged) == removals([2], "was", not_folder_line(2))
         expect run_command(stage_command).exit_code == 0
         run_command("list site")
       },

@@ -1,5 +1,6 @@
 // Decides which sets can go, and removes them. The caller has to hold the standby folder's lock.
 import io
+import ./recovery_set
 import ./standby { set_name, set_number }
 
 // A set has this before its name while it's being removed.
@@ -7,9 +8,17 @@ const removal_prefix = ".removing-"
 
 pub type Keep = Int where it >= 1
 
+// Why a set failed its check. One that's unreadable may be perfectly good.
+pub type Flaw = damaged(reason: LogLine) | unreadable(cause: io.Error)
+
 data Findings {
   kept: List<Size>,  // Up to `keep` intact sets, from the active one down.
-  damaged: Set<Size>,
+  flaws: Map<Size, Flaw>,
+}
+
+pub data Plan {
+  unneeded: List<Size>,    // The sets to remove, lowest first.
+  flaws: Map<Size, Flaw>,  // Sets below the last one that's kept aren't checked.
 }
 
 pub type Failure =
@@ -25,36 +34,38 @@ pub Failure is Shown {
   }
 }
 
-// Returns the numbers of the sets below the last one that's kept, and on request those of the
-// damaged ones, lowest first.
-pub fn find_unneeded(site: io.Folder, keep: Keep, with_damaged: Bool) -> List<Size> {
+// Finds the sets below the last one that's kept, and on request the damaged ones.
+pub fn find_unneeded(site: io.Folder, keep: Keep, with_damaged: Bool) -> Plan {
   claim if succeeds {
-    every number in result { can_go(site, number, keep, with_damaged) }
+    every number in result.unneeded { can_go(site, number, keep, with_damaged) }
   }
 
   claim if succeeds {
     any active: Size {
-      was_active_and_intact(site, active) and not result.has(active)
+      was_active_and_intact(site, active) and not result.unneeded.has(active)
     }
   }
 
   claim if succeeds {
-    every number in result { is_below_kept(site, number, keep) or never_verified(number) }
+    every number in result.unneeded { is_below_kept(site, number, keep) or never_verified(number) }
   }
 
-  Findings { kept, damaged } = check_sets(site, keep, with_damaged)
+  Findings { kept, flaws } = check_sets(site, keep, with_damaged)
   cutoff = if kept.size == keep { kept[keep - 1] } else { 0 }
   unneeded = standby.set_numbers(site)
-    .filter(number => number < cutoff or (with_damaged and damaged.has(number)))
-  prove every number in unneeded { number < cutoff or (with_damaged and damaged.has(number)) }
+    .filter(number => number < cutoff or (with_damaged and flaws.get(number) is some(:damaged(_))))
+  prove every number in unneeded {
+    number < cutoff or (with_damaged and flaws.get(number) is some(:damaged(_)))
+  }
+
   prove every higher in kept { cutoff <= higher }
   prove every number in unneeded {
     if number < cutoff { is_below_kept(site, number, keep) }
   }
 
-  prove every number in damaged { was_found_damaged(site, number) and never_verified(number) }
+  prove every number, _ in flaws { failed_its_check(site, number) and never_verified(number) }
   prove was_active_and_intact(site, kept[0]) and not unneeded.has(kept[0])
-  unneeded
+  Plan { unneeded, flaws }
 }
 
 pub spec fn can_go(site: io.Folder, number: Size, keep: Int, with_damaged: Bool) -> Bool {
@@ -62,13 +73,15 @@ pub spec fn can_go(site: io.Folder, number: Size, keep: Int, with_damaged: Bool)
 }
 
 spec fn was_found_damaged(site: io.Folder, number: Size) -> Bool {
-  any standby.load_verified(folder, name) failed _ {
-    folder.name == site.name and name == set_name(number)
+  failed_its_check(site, number) and any find_flaw(folder, checked) returned flaw {
+    folder.name == site.name and checked == number and flaw is some(:damaged(_))
   }
 }
 
-pub spec fn is_missing_or_of_wrong_kind(cause: io.Error) -> Bool {
-  cause.reason is :missing | :link | :is_folder | :not_folder | :not_file
+spec fn failed_its_check(site: io.Folder, number: Size) -> Bool {
+  any standby.load_verified(folder, name) failed _ {
+    folder.name == site.name and name == set_name(number)
+  }
 }
 
 pub spec fn never_verified(number: Size) -> Bool {
@@ -108,36 +121,42 @@ fn check_sets(site: io.Folder, keep: Keep, checks_above_active: Bool) -> Finding
   }
 
   claim if succeeds {
-    every number in result.damaged {
-      was_found_damaged(site, number) and never_verified(number) and not result.kept.has(number)
+    every number, _ in result.flaws {
+      failed_its_check(site, number) and never_verified(number) and not result.kept.has(number)
+    }
+  }
+
+  claim if succeeds {
+    every number, flaw in result.flaws {
+      if flaw is :damaged(_) { was_found_damaged(site, number) }
     }
   }
 
   active = verify_active(site)
-  var kept: List<Size> = [active], damaged = Set<Size>()
+  var kept: List<Size> = [active], flaws = Map<Size, Flaw>()
   numbers = standby.set_numbers(site)
   for at, number in reverse numbers {
     invariant kept.size <= keep and count_as_kept(site, kept) and kept[0] == active
     invariant every standby.load_verified(_, name) returned _ {
       set_number(name) is some(verified)
-        and not damaged.has(verified)
+        and not flaws.has(verified)
         and (verified == active or every lower in numbers[..at] { lower < verified })
     }
 
-    invariant every found in damaged {
-      was_found_damaged(site, found)
+    invariant every found, _ in flaws {
+      failed_its_check(site, found)
         and not kept.has(found)
         and every lower in numbers[..at] { lower < found }
     }
 
     if kept.size < keep and number < kept[kept.size - 1] {
-      if is_intact(site, number) { kept.push(number) } else { damaged.add(number) }
-    } else if checks_above_active and number > active and not is_intact(site, number) {
-      damaged.add(number)
+      if find_flaw(site, number) is some(flaw) { flaws[number] = flaw } else { kept.push(number) }
+    } else if checks_above_active and number > active and find_flaw(site, number) is some(flaw) {
+      flaws[number] = flaw
     }
   }
 
-  Findings { kept, damaged }
+  Findings { kept, flaws }
 }
 
 // Returns the active set's number.
@@ -147,9 +166,30 @@ fn verify_active(site: io.Folder) -> Size {
   set_number(name) else panic("a set's name has a number")
 }
 
-fn is_intact(site: io.Folder, number: Size) -> Bool {
-  _ = standby.load_verified(site, set_name(number)) catch _ { return false }
-  true
+// Returns none if the set is intact.
+fn find_flaw(site: io.Folder, number: Size) -> Flaw? {
+  // A failure to read is never taken for damage, unless something is missing or of the wrong kind.
+  claim if result is some(:damaged(_)) {
+    any standby.load_verified(folder, name) failed failure {
+      folder.name == site.name
+        and name == set_name(number)
+        and if failure is io.Error(cause) {
+          cause.reason is :missing | :link | :is_folder | :not_folder | :not_file
+        }
+    }
+  }
+
+  _ = standby.load_verified(site, set_name(number)) catch e {
+    return match e {
+      recovery_set.Damage(_) | recovery_set.BadCopy(_) => :damaged("{e}")
+      io.Error(cause) => match cause.reason {
+        :missing | :link | :is_folder | :not_folder | :not_file => :damaged("{e}")
+        else => :unreadable(cause)
+      }
+    }
+  }
+
+  none
 }
 
 // A new set is numbered after the highest, so that one has to leave a mark before it's removed.

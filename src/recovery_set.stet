@@ -24,6 +24,7 @@ pub type Damage =
   | unlisted_system(path: Text, system: Text)
   | added(path: Text)
   | miscopied(original: Text)
+  | impossible_name(cause: io.Error)
 
 pub Damage is Shown {
   fn text(self) -> LogLine {
@@ -34,6 +35,7 @@ pub Damage is Shown {
       :unlisted_system(path, system) => "{path} leaves out {system}"
       :added(path) => "{path} was added to the set"
       :miscopied(original) => "{original} is good, but its copy at the standby site is bad"
+      :impossible_name(cause) => "{cause}"
     }
   }
 }
@@ -340,7 +342,15 @@ pub fn load(folder: io.Folder) -> ExportSet {
   var set = Map<Text, Export>()
   for system, member in contents.systems {
     path = path_of_copy(system, member.export, manifest.file_name)
-    source = folder.read(path)
+    source = folder.read(path) catch e {
+      // A name such as ".." is refused as invalid, but so is a good one by some faults.
+      if e.reason is :invalid and not has_export(folder, system, member.export) {
+        fail Damage.impossible_name(e)
+      }
+
+      fail e
+    }
+
     if codec.hex(sha256.sha256(source)) != member.manifest_sha256 {
       fail Damage.wrong_checksum(folder.name_of(path))
     }
@@ -358,4 +368,9 @@ pub fn load(folder: io.Folder) -> ExportSet {
   }
 
   set
+}
+
+fn has_export(folder: io.Folder, system: Str, export_name: Str) -> Bool {
+  folder.list_names(copies_folder).has(system)
+    and folder.list_names(path_in(copies_folder, system)).has(export_name)
 }
