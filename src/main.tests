@@ -604,6 +604,42 @@ test "a damaged export is named by its path in the exports folder" with scenario
   })
 }
 
+// Branch's newest export had read these, and its older one nothing. Staffing's ends at 10.
+fn branch_reading(read: List<(Text, Int)>) -> Files {
+  export_files("branch", 1) + export_files("branch", 2, read) + export_files("staffing", 10)
+}
+
+const older_branch_table = """
+    SYSTEM    EXPORT  SEQUENCE  EXPORTED AT
+    branch    1              1  2027-01-07 00:01 +0000
+    staffing  10            10  2027-01-07 00:10 +0000
+
+  """
+
+fn missing_line(export: Str, partner: Str) -> Text {
+  "standby: {export} relies on {partner}, which has no folder\n"
+}
+
+const held_back_line = "standby: a missing system holds back a newer export\n"
+
+test "a misspelled partner fails the run, though the best set becomes active" with scenarios {
+  previewed = "Steps back:\n"
+    + "  branch/2 had read Staffing up to 5, but there are no exports from Staffing.\n\n"
+    + "Chosen set:\n{older_branch_table}"
+  with_tool(branch_reading([("Staffing", 5)]) + [("site/.keep", "")], () => {
+    for how in ["was copied and verified", "already holds this set, was verified"] {
+      expect run_command(stage_command) == CommandResult {
+        exit_code: 1,
+        stdout: "{previewed}\nset-000001 {how}, and is active.\n",
+        stderr: missing_line("branch/2", "Staffing") + held_back_line,
+      }
+
+      expect run_command("verify site")
+        == CommandResult { stdout: "Active set:\n{older_branch_table}\nset-000001 is intact.\n" }
+    }
+  })
+}
+
 // Runs `stage`, and calls `meddle` once everything has been copied, before it's verified.
 fn stage_with_meddling(meddle: fn()) -> CommandResult {
   set_disk_fault(:slow(10s))
