@@ -400,6 +400,13 @@ fn run(command: Command) {
 }
 
 fn main() -> u8 {
+  // No command succeeds while a system with no folder holds back a newer export.
+  claim if result == 0 {
+    every picker.pick(histories) returned picked {
+      if picked.outcome is :chosen(set) { picker.none_is_held_back(set, histories) }
+    }
+  }
+
   command = cli.read<Command>("standby") catch e { return cli.report(e) }
   run(command) catch e { return io.report(1, "standby: {e}") }
   0

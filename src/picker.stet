@@ -95,6 +95,17 @@ pub spec fn is_forced(step: StepBack, earlier: [StepBack], histories: Histories)
   }
 }
 
+// No export that's newer than the set's had read anything from a system that has no folder.
+pub spec fn none_is_held_back(set: ExportSet, histories: Histories) -> Bool {
+  every system, history in histories {
+    every export in history.exports {
+      if set.get(system) is some(chosen) and is_newer(export, chosen) {
+        every partner, needed in export.read { needed == 0 or histories.has(partner) }
+      }
+    }
+  }
+}
+
 // Starts from each system's newest export, and rejects any that has read further than its partner's
 // goes. The partner can only get older from there, so a rejected export is in no consistent set,
 // and the order of the steps doesn't affect the answer.
