@@ -16,13 +16,15 @@ None.
 10. After a kill, a power cut or a disk fault at any point, no partly removed set is left under a set's name.
 11. `--damaged` never costs me a set that verifies and that plain `prune` would have kept.
 12. A failure to read never makes `--damaged` remove a good set that plain `prune` would have kept.
+13. `stage` never succeeds while a system with no folder holds back a newer export.
 
 ## Other rules
 - The newer of two exports has the higher sequence number, then the later time, and then the name that sorts last.
 - Every folder at the top of the exports folder is a system, unless it's ignored, and the set needs an export from each, so an empty one means that there's no set.
 - Loose files, names that begin with a dot and the exact name lost+found are ignored where systems and exports are looked for, even if they can't be read. Any other symbolic link there, or one at a listed file, is an error.
 - Inside an export or a stored set, lost+found is a name like any other.
-- An export that had read from a system with no folder is stepped past, unless it had read up to 0, which means nothing.
+- An export that had read from a system with no folder is stepped past, unless it had read up to 0, which means nothing. A loose file or an ignored folder of that name doesn't count as its folder.
+- Missing systems are named before anything is staged, so even if staging then fails. With no consistent set, there's no chosen export to be newer than, so only the steps name them.
 - A manifest has to list at least one file, and not itself. Its unknown fields are ignored.
 - The clock is read once, just before the exports are, and after any wait for another command. The message about a future manifest gives both times in UTC.
 - A file that its manifest doesn't list is left out, with a warning. A folder that can't be searched for such files only gets a warning too.

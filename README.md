@@ -25,6 +25,8 @@ In Japan's time zone, the preview is:
 
 The exit code is 0 on success, 2 for a wrong command line, and 1 for any other failure, including exports that have no consistent set.
 
+**`stage` can exit with 1 although it has made a set active.** That happens if an export that's newer than its system's chosen one had read above 0 from a system with no folder, as when a name is misspelled. The best set is still staged, but the site stays on old data until that's mended. `preview` and `stage` both name each such system on standard error, with an export that relies on it, and exit with 1. Other steps back aren't failures.
+
 ## The exports folder
 Each export is a folder, SYSTEM/EXPORT, that holds its files and a `manifest.json`:
 
@@ -101,6 +103,7 @@ Proved, for whatever exports were found:
 - If any set is consistent then one is chosen, and no consistent set has a newer export from any system. Ties go by time, and then by name.
 - Every export that's newer than the chosen one has a step back. If there's no consistent set, every export of the system that ran out has one.
 - Each step's reason is true, whether or not there's a consistent set. The export really had read that far, and the partner's export really ends sooner, where the step says. That export is the partner's newest one that hasn't been stepped past. A step says that a partner has no exports only if there's no such system.
+- Neither `preview` nor `stage` exits with 0 if an export that's newer than the chosen one had read from a system with no folder.
 
 Finding the exports, reading their manifests and wording the preview are only tested.
 
@@ -135,7 +138,7 @@ Only tested:
 - That `prune` removes all that it should, and in order.
 - Reading the numbers in the names of sets and .used- files, and finding which set is the highest, or latest. So it's only tested that a pruned number isn't used again.
 - That `verify` checks the folder and the set on its command line.
-- Exit codes and messages, including what `list` prints, and whether a bad checksum is blamed on the original or its copy.
+- Other exit codes, and messages, including what `list` prints, and whether a bad checksum is blamed on the original or its copy.
 - Copying and hashing the bytes, the copies' modes, writing and parsing set.json, and parsing a stored set's manifests.
 - Kills, power cuts and disk faults at each file operation.
 - Two commands at once, including what `list` and `verify` do about a set that's pruned meanwhile.

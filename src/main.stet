@@ -135,6 +135,7 @@ PruneOptions is cli.Cli { keep as "--keep N" }
 table Refusal       | message: LogLine {
   no_consistent_set | "the exports have no consistent set"
   nested_folders    | "the exports folder and the standby folder can't be inside one another"
+  held_back         | "a missing system holds back a newer export"
   unchecked_sets    | "not every set could be checked"
 }
 
@@ -153,7 +154,9 @@ fn local_zone() -> Zone {
   zone.local(system.time_zone()) catch zone.UnknownZone(_) { Zone.new_utc() }
 }
 
-fn choose_and_preview(exports: io.Folder) -> ExportSet {
+data Choice { set: ExportSet, is_held_back: Bool }
+
+fn choose_and_preview(exports: io.Folder) -> Choice {
   received = inbox.scan(exports, Clock.now())
   picked = picker.pick(received.histories)
   io.write_stdout(preview.describe(picked, received.arriving, local_zone()))
@@ -162,7 +165,17 @@ fn choose_and_preview(exports: io.Folder) -> ExportSet {
     Log.line("standby: {path} is left out, because its manifest doesn't list it")
   }
 
-  set
+  missing = picker.missing_systems(set, received.histories)
+  for partner, export in missing {
+    Log.line("standby: {export} relies on {partner}, which has no folder")
+  }
+
+  Choice { set, is_held_back: not missing.is_empty() }
+}
+
+fn preview_choice(exports_path: Path) {
+  choice = choose_and_preview(io.Folder.open_to_read(exports_path))
+  if choice.is_held_back { fail Refusal.held_back }
 }
 
 fn stage(exports_path: Path, options: StageOptions) {
@@ -199,7 +212,8 @@ fn stage(exports_path: Path, options: StageOptions) {
   _lock = site.lock()
 
   exports = io.Folder.open_to_read(exports_path)
-  staged = standby.stage(site, exports, choose_and_preview(exports), options.allow_older)
+  choice = choose_and_preview(exports)
+  staged = standby.stage(site, exports, choice.set, options.allow_older)
   how = if staged.was_copied {
     "was copied and verified"
   } else {
@@ -207,6 +221,7 @@ fn stage(exports_path: Path, options: StageOptions) {
   }
 
   io.write_stdout("\n{staged.name} {how}, and is active.\n")
+  if choice.is_held_back { fail Refusal.held_back }
 }
 
 fn list(standby_path: Path) {
@@ -387,7 +402,7 @@ spec fn was_locked(site: io.Folder, standby_path: Path) -> Bool {
 
 fn run(command: Command) {
   match command {
-    :preview(exports) => _ = choose_and_preview(io.Folder.open_to_read(exports.path()))
+    :preview(exports) => preview_choice(exports.path())
     :stage(exports, options) => stage(exports.path(), options)
     :list(site) => list(site.path())
     :verify(site, options) => match options.set {

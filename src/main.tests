@@ -71,7 +71,8 @@ test "the preview explains why there's no consistent set" with scenarios {
 test "a name can't send control characters to the terminal" with scenarios {
   with_tool(export_files("a\u{1b}", 1) + export_files("a\u{1b}", 2, [("b\u{1b}", 1)]), () => {
     previewed = run_command("preview in")
-    expect previewed.exit_code == 0 and not previewed.stdout.contains("\u{1b}")
+    expect previewed.exit_code == 1 and previewed.stderr.ends_with(held_back_line)
+    expect not (previewed.stdout + previewed.stderr).contains("\u{1b}")
   })
 }
 
@@ -637,6 +638,45 @@ test "a misspelled partner fails the run, though the best set becomes active" wi
       expect run_command("verify site")
         == CommandResult { stdout: "Active set:\n{older_branch_table}\nset-000001 is intact.\n" }
     }
+  })
+}
+
+test "a missing system counts whatever reason the step gives, if anything was read from it"
+    with scenarios {
+  stdout = "Steps back:\n"
+    + "  branch/2 had read staffing up to 11, but staffing/10 ends at 10.\n\n"
+    + "Chosen set:\n{older_branch_table}"
+  (needed, exit_code, stderr): (Int, u8, Text) =
+    each((3, 1, missing_line("branch/2", "treasury") + held_back_line), (0, 0, ""))
+  with_tool(branch_reading([("staffing", 11), ("treasury", needed)]), () => {
+    expect run_command("preview in") == CommandResult { exit_code, stdout, stderr }
+  })
+}
+
+test "an export that's older than the chosen one may rely on a missing system" with scenarios {
+  with_tool(branch_reading([("Staffing", 5)]) + [("site/.keep", "")], () => {
+    receive(export_files("branch", 3, [("staffing", 5)]))
+    expect run_command(stage_command) == CommandResult {
+      stdout: """
+        Chosen set:
+          SYSTEM    EXPORT  SEQUENCE  EXPORTED AT
+          branch    3              3  2027-01-07 00:03 +0000
+          staffing  10            10  2027-01-07 00:10 +0000
+
+        set-000001 was copied and verified, and is active.
+
+        """,
+    }
+  })
+}
+
+test "each missing system is named once, even if stage fails for another reason" with scenarios {
+  named = missing_line("staffing/11", "loans") + missing_line("branch/2", "treasury")
+  with_tool(branch_reading([("loans", 1), ("treasury", 1)]) + night_site(), () => {
+    receive(export_files("staffing", 11, [("loans", 2)]))
+    expect run_command("preview in").stderr == named + held_back_line
+    expect run_command(stage_command).stderr
+      .starts_with("{named}standby: the active set has a newer export from branch;")
   })
 }
 

@@ -98,10 +98,14 @@ pub spec fn is_forced(step: StepBack, earlier: [StepBack], histories: Histories)
 // No export that's newer than the set's had read anything from a system that has no folder.
 pub spec fn none_is_held_back(set: ExportSet, histories: Histories) -> Bool {
   every system, history in histories {
-    every export in history.exports {
-      if set.get(system) is some(chosen) and is_newer(export, chosen) {
-        every partner, needed in export.read { needed == 0 or histories.has(partner) }
-      }
+    if set.get(system) is some(chosen) { newer_have_partners(history.exports, chosen, histories) }
+  }
+}
+
+pub spec fn newer_have_partners(exports: [Export], chosen: Export, histories: Histories) -> Bool {
+  every export in exports {
+    if is_newer(export, chosen) {
+      every partner, needed in export.read { needed == 0 or histories.has(partner) }
     }
   }
 }
@@ -275,4 +279,30 @@ fn newest_of_each(histories: Histories) -> ExportSet {
   var set = Map<Text, Export>()
   for system, history in histories { set[system] = history.newest() }
   set
+}
+
+// Returns each system with no folder that holds back an export, and one such export's path. The
+// steps wouldn't show them all, since each gives just one reason.
+pub fn missing_systems(set: ExportSet, histories: Histories) -> Map<Text, Text> {
+  proved require is_drawn_from(set, histories)
+  claim result.is_empty() == none_is_held_back(set, histories)
+
+  var missing = Map<Text, Text>()
+  for system, history in histories {
+    invariant missing.is_empty() == every done, theirs in histories {
+      _rest.has(done) or newer_have_partners(theirs.exports, set[done], histories)
+    }
+
+    spec was_empty = missing.is_empty()
+    for at, export in history.exports {
+      invariant missing.is_empty()
+        == (was_empty and newer_have_partners(history.exports[..at], set[system], histories))
+
+      if export.rank() <= set[system].rank() { continue }
+      unmet = export.read.filter((partner, needed) => needed > 0 and not histories.has(partner))
+      for partner, _ in unmet { missing[partner] = "{system}/{export.name}" }
+    }
+  }
+
+  missing
 }
