@@ -155,6 +155,16 @@ test "a copy has the permissions of its original" {
   expect file_details.metadata_of(duplicate).mode == mode
 }
 
+const original_rows = "in/branch/1/data/rows.csv"
+const copied_rows = "exports/branch/1/data/rows.csv"
+
+test "a copy in another group only gives the rights that everyone had" {
+  set = receive_two()
+  (mode, expected) = each((0o640, 0o600), (0o604, 0o600), (0o644, 0o644))
+  file_details.set_metadata(io.Folder.open_to_edit("."), original_rows, mode, group: 1234)
+  expect file_details.metadata_in(copy_out(set), copied_rows)?.mode == expected
+}
+
 test "the copy of a private folder is private" {
   set = receive_two()
   file_details.chmod("in/staffing", 0o700)
