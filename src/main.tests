@@ -889,6 +889,38 @@ test "an export that's overwritten during a run doesn't spoil the active set" wi
   })
 }
 
+test "a copy in another group is private from the moment that it's made" with scenarios {
+  set_time_limit(300s)
+  last_operation = 200
+  paths: List<Text> = ["", "/branch", "/branch/1", "/branch/1/data", "/branch/1/data/rows.csv"]
+  with_tool(export_files("branch", 1) + [("site/notes.txt", "")], () => {
+    main_host().run_function(
+      () => for path in paths {
+        file_details.set_metadata(io.Folder.open_to_edit("."), "in{path}", 0o750, group: 1234)
+      }
+    )
+
+    operation = each(1..=last_operation)
+    (staged, looked) = sim.pause_at_file_operation(
+      operation,
+      1m,
+      () => run_command(stage_command),
+      _ => main_host().run_function(
+        () => for path in paths {
+          copied = file_details.metadata_in(
+            io.Folder.open_to_read("site"),
+            ".unfinished-set/exports{path}",
+          )
+          expect copied?.mode is none | some(0o700)
+        }
+      ),
+    )
+    if operation == last_operation { expect looked is none }  // So none was left out.
+
+    expect staged.exit_code == 0
+  })
+}
+
 // Five days' sets. The third has an added file, and the fifth, which is active, a garbled one.
 fn five_days() -> Files {
   stored_set("set-000001", 1)

@@ -191,3 +191,34 @@ test "others have the same access to a copy as to its original, less the umask" 
     expect (copied.mode & 0o77) == (access[at] & ~Fs.default_umask)
   }
 }
+
+type Group = Int where 0 <= it <= 2
+
+// What someone other than the owner may do, if they're in these groups.
+fn rights(folder: io.Folder, path: Str, groups: [Int]) -> Int {
+  found = file_details.metadata_in(folder, path) else panic("there's no {path}")
+  (if groups.has(found.group) { found.mode >> 3 } else { found.mode }) & 7
+}
+
+test "whatever groups someone is in, no copy gives them a right that its original didn't" (
+  originals: [(Access, Group); 5],
+  staging_group: Group,
+  umask: Access,
+) {
+  set = receive_two()
+  paths: List<Text> = ["", "/branch", "/branch/1", "/branch/1/data", "/branch/1/data/rows.csv"]
+  here = io.Folder.open_to_edit(".")
+  for at, (access, group) in originals {
+    file_details.set_metadata(here, "in{paths[at]}", 0o500 | access, group: group)
+  }
+
+  Fs.group = staging_group
+  Fs.default_umask = umask
+  folder = copy_out(set)
+  memberships: List<List<Int>> = [[], [0], [1], [2], [0, 1], [0, 2], [1, 2]]
+  for groups in memberships {
+    for path in paths {
+      expect (rights(folder, "exports{path}", groups) & ~rights(here, "in{path}", groups)) == 0
+    }
+  }
+}
