@@ -1,7 +1,8 @@
 # Notes
 
 ## Open questions
-None.
+- Is an original's own owner ever "shut out"? I take it not, since they can change its mode. So a file of mode 0044 is copied as 0044, as the rule for groups says, though its former owner can read that copy.
+- Should an NFSv4 ACL count as an access ACL? It does, since it can shut anyone out. But such a share may show one on every file, and all of its copies are then for their owner alone.
 
 ## Rules that must always hold
 1. No chosen export relies on a later sequence number than its partner contains.
@@ -17,6 +18,7 @@ None.
 11. `--damaged` never costs me a set that verifies and that plain `prune` would have kept.
 12. A failure to read never makes `--damaged` remove a good set that plain `prune` would have kept.
 13. `stage` never succeeds while a system with no folder holds back a newer export.
+14. A copy's mode never lets in anyone, apart from its owner, whom the original shut out.
 
 ## Other rules
 - The newer of two exports has the higher sequence number, then the later time, and then the name that sorts last.
@@ -28,7 +30,9 @@ None.
 - A manifest has to list at least one file, and not itself. Its unknown fields are ignored.
 - The clock is read once, just before the exports are, and after any wait for another command. The message about a future manifest gives both times in UTC.
 - A file that its manifest doesn't list is left out, with a warning. A folder that can't be searched for such files only gets a warning too.
-- A copied file or folder keeps its mode, less the umask, but not its owner, group or times. A set's exports/ takes the exports folder's mode, and a folder's owner always has full access.
+- A copy doesn't keep its original's times or ACL, and a copied folder's owner always has full access.
+- If looking for an original's ACL is denied, as for a folder that can be searched but not read, it's taken to have one. On a disk with no extended attributes, it has none. Any other failure to look stops `stage`.
+- A copy's mode is chosen for the group that its set's folder got. If it gets another group, which calls for a narrower mode, `stage` fails before it puts anything in that copy.
 - When a new copy fails its checksum, the original is read again to say which is at fault. If it can't be read by then, that's the failure that's reported.
 - The exports folder and the standby folder can't be inside one another.
 - `stage` and `activate` can fail after their set has become active, as when the last line can't be printed. `verify` says which set is active.

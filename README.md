@@ -56,6 +56,15 @@ A set isn't intact if a listed file is missing or changed, or if its exports/ ho
 
 `stage` refuses a set that lacks one of the active set's systems or has an older export, unless you pass `--allow-older`. If ACTIVE is missing, it compares with the latest set.
 
+## Who can read a copy
+A copy belongs to the account that stages it, and has the group of any new file in the standby folder. Each copied file and folder has its original's mode, less the umask, and exports/ has the exports folder's. There are two exceptions, which hold from the moment that a copy is made:
+- If the original has an access ACL, the copy gives rights to its owner alone.
+- Otherwise, if the copy's group isn't the original's, its group and everyone else each get only the rights that both had on the original. So 0640 and 0604 become 0600, and 0644 stays.
+
+Stored sets don't change, and stay intact whatever their modes. So a set that was stored with wider modes keeps them, even when `stage` reuses it, until you narrow them or prune it.
+
+If the standby folder has a default ACL, copies inherit it, and it's yours to get right. So are the mount options of a disk that gives every file the same mode.
+
 ## Falling back to an earlier set
 None of this needs the exports folder or goes by the clock.
 
@@ -93,7 +102,7 @@ A set is renamed, as to .removing-set-000001, before anything in it is removed. 
 - Sequence numbers can't start again. If a later export has a lower number, every run stops, even with `--allow-older`.
 - A wrong time that's in the past, or at most 24 hours ahead, is believed, and its export can be staged. If it puts a system's times out of order with its numbers, every run stops until that export is moved away. If it was staged, a set with an earlier time then needs `--allow-older`.
 - A set doesn't withstand deliberate changes. For example, if a system that no other relies on is removed from both set.json and the set's folders, the rest counts as intact.
-- Copies keep their modes, but belong to the account that stages them, and its group. So only that account can recover from a private export.
+- Copies don't keep their originals' owners, groups or ACLs, so it may take the staging account to recover from a private export. Only POSIX and NFSv4 ACLs are noticed, as Linux shows them, and not those of an SMB share.
 - Old sets stay until `prune` is run, so do that before the standby disk fills.
 - A new set is numbered after the highest set or .used- file. If that's removed by hand, numbers can be used again.
 
@@ -114,6 +123,7 @@ Proved about staging:
 - A new set's number is above that of every set and .used- file that was found.
 - Only a numbered set that this run has verified is made active. Its name is what's written to ACTIVE, in one durable step. A set that's reused isn't synced again, since the run that numbered it did that.
 - Copying only writes in the unfinished set, nothing else is renamed or removed, and the only other file that's written is ACTIVE. `stage` only writes once it has found that neither folder is inside the other.
+- The mode that's worked out for a copy gives nobody but its owner a right that the original didn't, whichever groups they're in, and gives them none if an ACL was found. The original's owner doesn't count, since they could have changed its mode.
 - Without `--allow-older`, a set is staged only after it's compared with the one that ACTIVE names, or with the latest set if ACTIVE is missing. It passes exactly when it has all of that set's systems, and no export that's older, has a lower number or was made earlier. If that set can't be read, nothing is staged.
 - No export is staged that's dated more than 24 hours after the clock, which is read once the lock has been taken. `stage` doesn't read the clock while it compares, reuses or copies a set.
 
@@ -139,7 +149,8 @@ Only tested:
 - Reading the numbers in the names of sets and .used- files, and finding which set is the highest, or latest. So it's only tested that a pruned number isn't used again.
 - That `verify` checks the folder and the set on its command line.
 - Other exit codes, and messages, including what `list` prints, and whether a bad checksum is blamed on the original or its copy.
-- Copying and hashing the bytes, the copies' modes, writing and parsing set.json, and parsing a stored set's manifests.
+- Finding an original's mode, group and ACL, making its copy with the mode that was worked out, and that this takes away no more than it should. Each copy's group is checked as it's made.
+- Copying and hashing the bytes, writing and parsing set.json, and parsing a stored set's manifests.
 - Kills, power cuts and disk faults at each file operation.
 - Two commands at once, including what `list` and `verify` do about a set that's pruned meanwhile.
 - That the lock is held to the end. It's proved to be taken before `stage` reads the exports, and before `activate` or `prune` reads a set.

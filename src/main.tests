@@ -870,7 +870,7 @@ test "a run with older exports can't overtake one with newer ones" with scenario
 
 test "an export that's overwritten during a run doesn't spoil the active set" with scenarios {
   set_time_limit(300s)
-  last_operation = 200
+  last_operation = 250
   with_tool(export_files("branch", 1) + [("site/notes.txt", "")], () => {
     expect run_command(stage_command).exit_code == 0
     receive(export_files("branch", 2))

@@ -7,6 +7,7 @@ import json { Json }
 import sha256 { Sha256 }
 import ./exports { Export }
 import ./manifest
+import ./permissions { Permissions }
 import ./picker { ExportSet, is_consistent }
 
 const contents_file = "set.json"
@@ -53,6 +54,14 @@ pub fn BadCopy.find_cause(self, inbox: io.Folder) -> Damage {
   if checksum_of(inbox, @original) == @checksum { :miscopied(name) } else { :wrong_checksum(name) }
 }
 
+pub type UnexpectedGroup { path: Text }
+
+pub UnexpectedGroup is Shown {
+  fn text(self) -> LogLine {
+    "{@path} didn't get its set's group, so it wouldn't be private"
+  }
+}
+
 fn contents_of(set: ExportSet) -> Contents {
   claim every system, _ in result.systems { set.has(system) }
 
@@ -76,14 +85,14 @@ fn original_of(path: Str) -> Str { path.cut('/').1 else "" }
 
 fn path_in(parent: Str, name: Str) -> Text { "{parent}/{name}" }
 
-// Fills the empty folder `target`. Everything in it is on the disk when this returns.
+// Fills the new folder `target`. Everything in it is on the disk when this returns.
 pub fn copy_into(target: io.Folder, inbox: io.Folder, set: ExportSet) {
   claim if succeeds {
     any io.Folder.sync_tree(folder, path) returned _ { folder.name == target.name and path == "" }
   }
 
   // Nothing is written outside `target`, or once syncing has begun.
-  claim before copy_file(_, folder, _) {
+  claim before copy_file(_, folder, _, _) {
     folder.name == target.name and io.Folder.sync_tree never called
   }
 
@@ -103,14 +112,16 @@ pub fn copy_into(target: io.Folder, inbox: io.Folder, set: ExportSet) {
     io.Folder.sync_tree,
   ]
 
+  // A mode has to be right from the start, so this takes the copies to get the new folder's group.
+  group = file_details.metadata_of(target).group
   copies = copies_of(set)
   for path in folders_of(copies) {
-    original = original_of(path)
-    metadata = file_details.metadata_in(inbox, original) else fail inbox.error(original, :missing)
-    make_folder_like(metadata.mode, target, path)
+    make_folder_like(permissions.of_folder(inbox, original_of(path)), target, path, group)
   }
 
-  for path in copies { copy_file(inbox.open(original_of(path)), target, path) }
+  for path in copies {
+    copy_file(inbox.open(original_of(path)), target, path, group)
+  }
 
   target.save(contents_file, "{json.pretty(json.encode(contents_of(set)))}\n", durable: false)
   target.sync_tree()
@@ -154,11 +165,14 @@ fn folders_of(paths: Set<Text>) -> Set<Text> {
 }
 
 // A private folder stays private too, but its owner has to be able to fill it.
-fn make_folder_like(original_mode: Int, target: io.Folder, path: Str) {
-  target.make_folders(path, mode: (original_mode & 0o77) | 0o700, durable: false)
+fn make_folder_like(original: Permissions, target: io.Folder, path: Str, group: Int) {
+  mode = original.mode_of_copy(group)
+  target.make_folders(path, mode: mode | 0o700, durable: false)
+  made = file_details.metadata_in(target, path) else fail target.error(path, :missing)
+  if not original.allows(mode, made.group) { fail UnexpectedGroup { path: target.name_of(path) } }
 }
 
-fn copy_file(original: io.File, target: io.Folder, path: Str) {
+fn copy_file(original: io.File, target: io.Folder, path: Str, group: Int) {
   // It only writes to a file that it has just created in `target`.
   claim before io.File.add(written, _) {
     any io.Folder.create_new(folder, _, _, _, _) returned created {
@@ -169,9 +183,13 @@ fn copy_file(original: io.File, target: io.Folder, path: Str) {
   claim before io.Folder.create_new(folder, _, _, _, _) { folder.name == target.name }
   claim never uses files except [files.read, io.Folder.create_new, io.File.add, io.File.close]
 
-  // As with cp, a private file stays private.
-  mode = file_details.metadata_of(original).mode & 0o777
+  access = permissions.of(original)
+  mode = access.mode_of_copy(group)
   duplicate = target.create_new(path, replacing: none, mode: mode)
+  if not access.allows(mode, file_details.metadata_of(duplicate).group) {
+    fail UnexpectedGroup { path: target.name_of(path) }
+  }
+
   original.read_with(chunk => duplicate.add(chunk))
   duplicate.close()
 }

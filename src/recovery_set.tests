@@ -171,6 +171,26 @@ test "the copy of a private folder is private" {
   expect file_details.metadata_in(copy_out(set), "exports/staffing")?.mode == 0o700
 }
 
+test "a folder that can be searched but not read is copied for its owner alone" {
+  set = receive_two()
+  file_details.chmod("in/branch/1/data", 0o111)
+  expect file_details.metadata_in(copy_out(set), "exports/branch/1/data")?.mode == 0o700
+}
+
+test "a copy that gets an unexpected group is only filled if that lets nobody in" {
+  set = receive_two()
+  target = io.Folder.open_or_create("out")
+  Fs.group = 99
+
+  if each(false, true) {
+    file_details.chmod(each("in/branch/1/data", "in/branch/1/data/rows.csv"), 0o750)
+    expect copy_into(target, io.Folder.open_to_read("in"), set) fails UnexpectedGroup { .. }
+    expect Fs.files.get("out/{copied_rows}")?.size is none | some(0)
+  } else {
+    verify(copy_out(set), set)
+  }
+}
+
 type Access = Int where 0 <= it <= 0o77  // What the group and others may do.
 
 test "others have the same access to a copy as to its original, less the umask" (
