@@ -251,6 +251,21 @@ test "a file that its manifest doesn't list is left out, with a warning" with sc
   })
 }
 
+fn empty_folder_line(path: Str) -> Text {
+  "standby: {path} is left out, because it's an empty folder\n"
+}
+
+test "an empty folder is left out, with a warning" with scenarios {
+  with_update_due(() => {
+    add("in/branch/9/pg_tblspc", :empty_folder)
+    staged = run_command(stage_command)
+    expect staged.stderr == empty_folder_line("branch/9/pg_tblspc")
+    expect staged.exit_code == 0
+    expect main_host().run_function(() => io.list_names("site/set-000002/exports/branch/9"))
+      == ["data", "manifest.json"]
+  })
+}
+
 test "an unlisted folder that can't be read is left out, with a warning" with scenarios {
   with_update_due(() => {
     write_file("in/branch/9/scratch/notes.txt", "")
