@@ -266,6 +266,51 @@ test "an empty folder is left out, with a warning" with scenarios {
   })
 }
 
+// The first has a listed file, and the second sorts between it and what's inside it.
+table FolderName | text: Str {
+  listed         | "data"
+  similar        | "data-old"
+  hidden         | ".cache"
+}
+
+type Nesting = List<FolderName> where 1 <= it.size <= 3
+data Extra { folders: Nesting, has_file: Bool }
+type Extras = List<Extra> where it.size <= 4
+
+fn paths_in(folder: Str) -> List<Text> {
+  main_host().run_function(
+    () => io.Folder.open_to_read(".").walk(folder, _ => true).map(entry => entry.name)
+  )
+}
+
+test "whatever a copy lacks is named in a warning, unless something inside it is" (extras: Extras)
+    with scenarios {
+  with_tool(export_files("branch", 1) + export_files("branch", 2) + [("site/.keep", "")], () => {
+    for extra in extras {
+      for export in [1, 2] {
+        path = "in/branch/{export}/{extra.folders.map(folder => folder.text).join("/")}"
+        add(path, :empty_folder)
+        if extra.has_file { write_file("{path}/extra.csv", "") }
+      }
+    }
+
+    ended = [run_command("preview in"), run_command(stage_command)]
+    (originals, copies) = (paths_in("in/branch/2"), paths_in("{first_copies}/branch/2"))
+    var warnings = ""
+    for path in originals {
+      if copies.has(path) or originals.any(other => other.starts_with("{path}/")) { continue }
+      warnings += if path.ends_with(".csv") {
+        "standby: branch/2/{path} is left out, because its manifest doesn't list it\n"
+      } else {
+        empty_folder_line("branch/2/{path}")
+      }
+    }
+
+    expect copies == ["data", "data/rows.csv", "manifest.json"]
+    for run in ended { expect run.stderr == warnings and run.exit_code == 0 }
+  })
+}
+
 test "an unlisted folder that can't be read is left out, with a warning" with scenarios {
   with_update_due(() => {
     write_file("in/branch/9/scratch/notes.txt", "")
