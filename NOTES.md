@@ -29,7 +29,7 @@
 - Missing systems are named before anything is staged, so even if staging then fails. With no consistent set, there's no chosen export to be newer than, so only the steps name them.
 - A manifest has to list at least one file, and not itself. Its unknown fields are ignored.
 - The clock is read once, just before the exports are, and after any wait for another command. The message about a future manifest gives both times in UTC.
-- A file that its manifest doesn't list is left out, with a warning. A folder that can't be searched for such files only gets a warning too.
+- A file that its manifest doesn't list is left out, with a warning. A folder that can't be searched for such files only gets a warning too, and isn't called empty. Nor is one that only holds unlisted files or empty folders, since those are named.
 - A copy doesn't keep its original's times or ACL, and a copied folder's owner always has full access.
 - If looking for an original's ACL is denied, as for a folder that can be searched but not read, it's taken to have one. On a disk with no extended attributes, it has none. Any other failure to look stops `stage`.
 - A copy's mode is chosen for the group that its set's folder got. If it gets another group, which calls for a narrower mode, `stage` fails before it puts anything in that copy.

@@ -98,6 +98,7 @@ A set is renamed, as to .removing-set-000001, before anything in it is removed. 
 
 ## Limits
 - Exports have to be full ones, in the format above. Incremental exports aren't supported.
+- A folder is only copied if a listed file is somewhere inside it. `preview` and `stage` name each empty folder of a chosen export in a warning, as they do an unlisted file, which doesn't change the exit code. If a system needs such a folder, make it after you recover, and not in the set.
 - A damaged chosen export is never stepped past. A bad manifest stops every run, even in an old export that wouldn't be chosen.
 - Sequence numbers can't start again. If a later export has a lower number, every run stops, even with `--allow-older`.
 - A wrong time that's in the past, or at most 24 hours ahead, is believed, and its export can be staged. If it puts a system's times out of order with its numbers, every run stops until that export is moved away. If it was staged, a set with an earlier time then needs `--allow-older`.

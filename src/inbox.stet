@@ -12,6 +12,14 @@ pub data Inbox {
   arriving: List<Text>,  // The export folders that have no manifest yet.
 }
 
+// Something in an export's folder that isn't copied.
+pub data Omission { path: Text, kind: OmissionKind }
+
+pub table OmissionKind | reason: LogLine {
+  unlisted_file        | "its manifest doesn't list it"
+  empty_folder         | "it's an empty folder"
+}
+
 pub type Problem =
   | no_systems(folder: Text)
   | bad_manifest(path: Text, manifest.Invalid)
@@ -69,32 +77,43 @@ spec fn none_is_future(exports: [Export], now: Moment) -> Bool {
   every export in exports { export.exported_at <= now + 24h }
 }
 
-// Returns the files that are in these exports' folders but not in their manifests.
-pub fn unlisted_files(folder: io.Folder, set: ExportSet) -> List<Text> {
+pub fn find_omissions(folder: io.Folder, set: ExportSet) -> List<Omission> {
   // This is only for a warning, so it never keeps a good set from being staged.
   claim succeeds
 
-  var unlisted = List<Text>()
+  var omissions = List<Omission>()
   for system, export in set {
     top = "{system}/{export.name}"
+    var unsearched = Set<Text>()
     entries = folder.walk(
       top,
       _ => true,
-      (below, e) => warn_unsearched("{top}/{below}", e),
+      (below, e) => {
+        warn_unsearched("{top}/{below}", e)
+        unsearched.add(below)
+      },
     ) catch e {
       warn_unsearched(top, e)
       continue
     }
 
+    parents = Set<Text>.of(entries.map(entry => parent_of(entry.name)))
     for entry in entries {
-      if entry.stat.kind is not :folder and not export.files.has(entry.name) {
-        unlisted.push("{top}/{entry.name}")
+      path = "{top}/{entry.name}"
+      if entry.stat.kind is not :folder {
+        if not export.files.has(entry.name) {
+          omissions.push(Omission { path, kind: :unlisted_file })
+        }
+      } else if not parents.has(entry.name) and not unsearched.has(entry.name) {
+        omissions.push(Omission { path, kind: :empty_folder })
       }
     }
   }
 
-  unlisted
+  omissions
 }
+
+fn parent_of(path: Str) -> Text { path[..path.find_last('/') else 0] }
 
 fn warn_unsearched(path: Str, cause: io.Error) {
   Log.line("standby: couldn't look for unlisted files in {path}: {cause.reason}")

@@ -161,8 +161,8 @@ fn choose_and_preview(exports: io.Folder) -> Choice {
   picked = picker.pick(received.histories)
   io.write_stdout(preview.describe(picked, received.arriving, local_zone()))
   :chosen(set) = picked.outcome else fail Refusal.no_consistent_set
-  for path in inbox.unlisted_files(exports, set) {
-    Log.line("standby: {path} is left out, because its manifest doesn't list it")
+  for omission in inbox.find_omissions(exports, set) {
+    Log.line("standby: {omission.path} is left out, because {omission.kind.reason}")
   }
 
   missing = picker.missing_systems(set, received.histories)
