@@ -51,6 +51,7 @@
 - If its set is pruned meanwhile, plain `verify` says so on standard error and starts again with the set that's active now, so it may print a second table.
 - `prune` only checks sets from the active one down to the Nth intact one, and with `--damaged` those above the active one too. Plain `prune` doesn't mention a set that fails its check.
 - `prune` checks each set at most once, before it removes any. A check ends at its first failure, so a damaged set stays if a read fails before the damage is found.
+- An error that says something is missing or of the wrong kind only counts for `--damaged` if looking up that path shows the same.
 - `--damaged` names the damaged sets and those that it couldn't check, lowest first, before it removes any. So if a removal fails, it may have named sets that it never reached.
 - Before `prune` removes the highest set, it leaves an empty file such as .used-set-000006, and `stage` numbers new sets after that. If the file can't be made, that's a failed removal, and the set stays. These files are never removed.
 - A set whose removal fails may already have lost its name. Until what's left of it can be freed, each `prune` that isn't a dry run names that set and removes no other.

@@ -134,7 +134,8 @@ Proved about stored sets:
 - `activate` only writes ACTIVE, and only once it has verified the set that was asked for. Without `--allow-older`, that set has passed the same comparison as in `stage`.
 - `prune` removes a set only once it has verified the active set, which it never removes, and ACTIVE has been synced to disk.
 - Without `--damaged`, it removes a set only if it has verified N different higher ones, none of which it removes. The highest of those is the active set.
-- With `--damaged`, it may also remove a set that failed its check in that run and never passed it, but no other. If that check ended in a file error, the error said that something is missing or of the wrong kind. It's only tested that a good set passes, and that a check which meets a file error ends in that error.
+- With `--damaged`, it may also remove a set that failed its check in that run and never passed it, but no other. That check ended in damage, and not in a file error.
+- A failed read only counts as something missing or replaced if its error says so, and looking up its path doesn't find the right kind of thing there. It's only tested that a good set passes, that a failed read isn't taken for some other damage, and that an impossible name in set.json is damage.
 - Before it removes the set that it takes to be the highest, it has made or found that number's .used- file. It also syncs that file's name to disk first, but no proof or test checks that order.
 - `prune` only deletes under a .removing- name, which is never a set's, and only once the rename has been synced. It makes, renames and deletes nothing in a dry run, or without a verified active set.
 - `list` only finds a set intact if it has verified it.

@@ -1813,6 +1813,23 @@ test "whichever file call fails, --damaged costs no good set" with scenarios {
   })
 }
 
+test "a harmless file that goes away during --damaged doesn't cost its set" with scenarios {
+  set_time_limit(300s)
+  (last_operation, thumbs) = (300, "site/set-000002/exports/Thumbs.db")
+  with_tool(three_days() + [(thumbs, "")], () => {
+    operation = each(1..=last_operation)
+    (pruned, removed) = sim.pause_at_file_operation(
+      operation,
+      1m,
+      () => run_command(prune_damaged),
+      _ => remove_file(thumbs),
+    )
+    if operation == last_operation { expect removed is none }  // So none was left out.
+
+    expect pruned.stdout == "Nothing to remove.\n"
+  })
+}
+
 // The third set is active, and the two above it are damaged.
 fn damaged_at_top() -> Files {
   three_days() + [("site/set-000004", "a file"), ("site/set-000005/exports/extra.csv", "")]

@@ -168,24 +168,17 @@ fn verify_active(site: io.Folder) -> Size {
 
 // Returns none if the set is intact.
 fn find_flaw(site: io.Folder, number: Size) -> Flaw? {
-  // A failure to read is never taken for damage, unless something is missing or of the wrong kind.
+  // A failure to read is never taken for damage.
   claim if result is some(:damaged(_)) {
     any standby.load_verified(folder, name) failed failure {
-      folder.name == site.name
-        and name == set_name(number)
-        and if failure is io.Error(cause) {
-          cause.reason is :missing | :link | :is_folder | :not_folder | :not_file
-        }
+      folder.name == site.name and name == set_name(number) and failure is not io.Error(_)
     }
   }
 
   _ = standby.load_verified(site, set_name(number)) catch e {
     return match e {
       recovery_set.Damage(_) | recovery_set.BadCopy(_) => :damaged("{e}")
-      io.Error(cause) => match cause.reason {
-        :missing | :link | :is_folder | :not_folder | :not_file => :damaged("{e}")
-        else => :unreadable(cause)
-      }
+      io.Error(cause) => :unreadable(cause)
     }
   }
 

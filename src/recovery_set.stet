@@ -5,6 +5,7 @@ import file_details
 import io
 import json { Json }
 import sha256 { Sha256 }
+import system { FileKind }
 import ./exports { Export }
 import ./manifest
 import ./permissions { Permissions }
@@ -25,6 +26,7 @@ pub type Damage =
   | unlisted_system(path: Text, system: Text)
   | added(path: Text)
   | miscopied(original: Text)
+  | missing_or_replaced(cause: io.Error)
   | impossible_name(cause: io.Error)
 
 pub Damage is Shown {
@@ -36,7 +38,7 @@ pub Damage is Shown {
       :unlisted_system(path, system) => "{path} leaves out {system}"
       :added(path) => "{path} was added to the set"
       :miscopied(original) => "{original} is good, but its copy at the standby site is bad"
-      :impossible_name(cause) => "{cause}"
+      :missing_or_replaced(cause) | :impossible_name(cause) => "{cause}"
     }
   }
 }
@@ -220,7 +222,8 @@ pub fn verify(folder: io.Folder, set: ExportSet) {
   for system, export in set {
     for file, checksum in export.files {
       path = path_of_copy(system, export.name, file)
-      if checksum_of(folder, path) != checksum {
+      computed = checksum_of(folder, path) catch e { fail_reading(folder, path, :file, e) }
+      if computed != checksum {
         fail BadCopy { full_name: folder.name_of(path), original: original_of(path), checksum }
       }
     }
@@ -256,8 +259,12 @@ fn refuse_additions(folder: io.Folder, set: ExportSet) {
 
 // Snapshots and file browsers leave these behind.
 fn is_harmless(folder: io.Folder, parent: Str, name: Str) -> Bool {
-  name.starts_with(".")
-    or (name is "Thumbs.db" | "desktop.ini" and folder.stat(path_in(parent, name))?.kind == :file)
+  if name is not "Thumbs.db" | "desktop.ini" { return name.starts_with(".") }
+
+  // One that has just gone isn't an addition.
+  path = path_in(parent, name)
+  found = folder.stat(path) else fail folder.error(path, :missing)
+  found.kind == :file
 }
 
 spec fn has_each_stored_system(set: ExportSet, folder: io.Folder) -> Bool {
@@ -317,6 +324,23 @@ spec fn was_file(folder: io.Folder, path: Text) -> Bool {
   }
 }
 
+// Fails with damage if there's really no `expected` at `path`, and otherwise with `cause`. The
+// error alone can mislead, since a disk that has gone away gives the same one as a socket.
+pub fn fail_reading(folder: io.Folder, path: Str, expected: FileKind, cause: io.Error) -> never {
+  claim if fails Damage(_) {
+    cause.reason is :missing | :link | :is_folder | :not_folder | :not_file
+      and io.Folder.stat(_, path) called
+      and every io.Folder.stat(_, _) returned found { found?.kind != expected }
+  }
+
+  if cause.reason is :missing | :link | :is_folder | :not_folder | :not_file {
+    is_damage = (folder.stat(path)?.kind != expected) catch e { e.reason is :link }
+    if is_damage { fail Damage.missing_or_replaced(cause) }
+  }
+
+  fail cause
+}
+
 fn checksum_of(folder: io.Folder, path: Str) -> Text {
   var hash = Sha256()
   folder.open(path).read_with(chunk => hash.add(chunk))
@@ -325,12 +349,16 @@ fn checksum_of(folder: io.Folder, path: Str) -> Text {
 
 // set.json has no checksum of its own, so it's checked against the systems' folders.
 fn read_contents(folder: io.Folder) -> Contents {
-  contents = json.decode<Contents>(folder.read(contents_file)) catch json.Error(_) {
+  source = folder.read(contents_file) catch e { fail_reading(folder, contents_file, :file, e) }
+  contents = json.decode<Contents>(source) catch json.Error(_) {
     fail Damage.malformed(folder.name_of(contents_file))
   }
 
   if contents.systems.is_empty() { fail Damage.malformed(folder.name_of(contents_file)) }
-  names = folder.list_names(copies_folder)
+  names = folder.list_names(copies_folder) catch e {
+    fail_reading(folder, copies_folder, :folder, e)
+  }
+
   for at, name in names {
     invariant every done in names[..at] {
       done.starts_with(".")
@@ -366,7 +394,7 @@ pub fn load(folder: io.Folder) -> ExportSet {
         fail Damage.impossible_name(e)
       }
 
-      fail e
+      fail_reading(folder, path, :file, e)
     }
 
     if codec.hex(sha256.sha256(source)) != member.manifest_sha256 {

@@ -35,7 +35,7 @@ test "any file that's changed or missing is found" {
   folder.save(path, folder.read_text(path) + " ")
   expect verify(folder, set) fails BadCopy { .. }
   folder.remove(path)
-  expect verify(folder, set) fails io.Error { reason: :missing, .. }
+  expect verify(folder, set) fails Damage.missing_or_replaced(io.Error { reason: :missing, .. })
 }
 
 test "a set that has more exports than were asked for doesn't verify" {

@@ -386,7 +386,8 @@ pub spec fn was_found_intact(standby: io.Folder, name: Str) -> Bool {
 }
 
 pub fn load(standby: io.Folder, name: Str) -> Stored {
-  Stored { name, set: recovery_set.load(standby.subfolder(name)) }
+  folder = standby.subfolder(name) catch e { recovery_set.fail_reading(standby, name, :folder, e) }
+  Stored { name, set: recovery_set.load(folder) }
 }
 
 fn activate(standby: io.Folder, name: Str) {
