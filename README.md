@@ -113,7 +113,7 @@ Proved, for whatever exports were found:
 - If any set is consistent then one is chosen, and no consistent set has a newer export from any system. Ties go by time, and then by name.
 - Every export that's newer than the chosen one has a step back. If there's no consistent set, every export of the system that ran out has one.
 - Each step's reason is true, whether or not there's a consistent set. The export really had read that far, and the partner's export really ends sooner, where the step says. That export is the partner's newest one that hasn't been stepped past. A step says that a partner has no exports only if there's no such system.
-- Neither `preview` nor `stage` exits with 0 if an export that's newer than the chosen one had read from a system with no folder.
+- Neither `preview` nor `stage` exits with 0 if an export that's newer than the chosen one had read above 0 from a system with no folder.
 
 Finding the exports, reading their manifests and wording the preview are only tested.
 
@@ -134,8 +134,8 @@ Proved about stored sets:
 - `activate` only writes ACTIVE, and only once it has verified the set that was asked for. Without `--allow-older`, that set has passed the same comparison as in `stage`.
 - `prune` removes a set only once it has verified the active set, which it never removes, and ACTIVE has been synced to disk.
 - Without `--damaged`, it removes a set only if it has verified N different higher ones, none of which it removes. The highest of those is the active set.
-- With `--damaged`, it may also remove a set that failed its check in that run and never passed it, but no other. That check ended in damage, and not in a file error.
-- A failed read only counts as something missing or replaced if its error says so, and looking up its path doesn't find the right kind of thing there. It's only tested that a good set passes, that a failed read isn't taken for some other damage, and that an impossible name in set.json is damage.
+- With `--damaged`, it may also remove a set that failed its check in that run and never passed it, but no other. That check ended in damage, and not in a file error. That a good set passes is only tested.
+- The rule for a failed read only calls it damage if its error says that something is missing or of the wrong kind, and looking up its path doesn't show otherwise. It's only tested that no failed read becomes damage in another way, apart from that of an impossible name in set.json, such as "..".
 - Before it removes the set that it takes to be the highest, it has made or found that number's .used- file. It also syncs that file's name to disk first, but no proof or test checks that order.
 - `prune` only deletes under a .removing- name, which is never a set's, and only once the rename has been synced. It makes, renames and deletes nothing in a dry run, or without a verified active set.
 - `list` only finds a set intact if it has verified it.
