@@ -406,6 +406,8 @@ pub fn load(folder: io.Folder) -> ExportSet {
     }
   }
 
+  prove every system, _ in contents.systems { set.has(system) }
+
   // The set was consistent when it was staged, so it has lost a system if it isn't now.
   for _, export in set {
     if export.read.any((partner, needed) => needed > (set.get(partner)?.sequence else 0)) {
