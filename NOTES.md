@@ -1,58 +1,56 @@
 # Notes
 
-## Open questions
-- Is an original's own owner ever "shut out"? I take it not, since they can change its mode. So a file of mode 0044 is copied as 0044, as the rule for groups says, though its former owner can read that copy.
-- Should an NFSv4 ACL count as an access ACL? It does, since it can shut anyone out. But such a share may show one on every file, and all of its copies are then for their owner alone.
-
 ## Rules that must always hold
 1. No chosen export relies on a later sequence number than its partner contains.
 2. Each chosen export is the newest that can belong to a consistent set, and if there is a consistent set, it's found.
 3. Every step back is explained, and the reason given is true.
-4. The previous recovery set stays active until the new one is completely copied and verified, even if the power fails.
-5. Only `prune` removes a set, and only when it has just verified the active set, which always stays. It has also just verified N higher ones that stay, one of which is the active set, or else it was given `--damaged` and has just found that set damaged. The exports and the remaining sets never change, and a pruned set's number is never used again.
-6. The standby site never loses a system or goes back to older data, unless I ask for that.
+4. `stage` never succeeds while a system with no folder holds back a newer export.
+5. The previous set stays active until the next one is completely copied and has just been verified, even if the power fails.
+6. The standby site never loses a system or goes back to older data, unless the user asks for that.
 7. A set that's called intact, or is made active, holds its exports' manifests and listed files, and nothing else under exports/, apart from the harmless names.
 8. No export dated more than 24 hours ahead is ever staged, and the answers of `list`, `verify`, `activate` and `prune` never depend on the clock.
-9. Only a set that was just verified becomes active.
-10. After a kill, a power cut or a disk fault at any point, no partly removed set is left under a set's name.
-11. `--damaged` never costs me a set that verifies and that plain `prune` would have kept.
-12. A failure to read never makes `--damaged` remove a good set that plain `prune` would have kept.
-13. `stage` never succeeds while a system with no folder holds back a newer export.
-14. A copy's mode never lets in anyone, apart from its owner, whom the original shut out.
+9. Only `prune` removes a set, and only when it has just verified the active set, which always stays. It has also just verified N higher sets that stay, one of which is the active set, or else it was given `--damaged` and has just found that set damaged. A set that verifies, or a good one that can't be read, never counts as damaged for this.
+10. The exports and the remaining sets never change, and a pruned set's number is never used again. Even after a kill, a power cut or a disk fault, no partly removed set is left under a set's name.
+11. A copy's mode never lets in anyone, apart from its owner, whom the original shut out. The original's own owner never counts as shut out, since they can change its mode.
 
 ## Other rules
+### Finding and choosing exports
 - The newer of two exports has the higher sequence number, then the later time, and then the name that sorts last.
-- Every folder at the top of the exports folder is a system, unless it's ignored, and the set needs an export from each, so an empty one means that there's no set.
-- Loose files, names that begin with a dot and the exact name lost+found are ignored where systems and exports are looked for, even if they can't be read. Any other symbolic link there, or one at a listed file, is an error.
-- Inside an export or a stored set, lost+found is a name like any other.
+- Every folder at the top of the exports folder is a system, unless it's ignored. The set needs an export from each, so an empty one means that there's no set.
+- Loose files, names that begin with a dot and the exact name lost+found are ignored where systems and exports are looked for, even if they can't be read. Any other symbolic link there, or one at a listed file, is an error. Inside an export or a stored set, lost+found is a name like any other.
 - An export that had read from a system with no folder is stepped past, unless it had read up to 0, which means nothing. A loose file or an ignored folder of that name doesn't count as its folder.
-- Missing systems are named before anything is staged, so even if staging then fails. With no consistent set, there's no chosen export to be newer than, so only the steps name them.
+- Missing systems are named before anything is staged, so even if staging then fails. With no consistent set, only the steps name them.
 - A manifest has to list at least one file, and not itself. Its unknown fields are ignored.
 - The clock is read once, just before the exports are, and after any wait for another command. The message about a future manifest gives both times in UTC.
-- A file that its manifest doesn't list is left out, with a warning. A folder that can't be searched for such files only gets a warning too, and isn't called empty. Nor is one that only holds unlisted files or empty folders, since those are named.
-- A copy doesn't keep its original's times or ACL, and a copied folder's owner always has full access.
+- A folder that can't be searched for unlisted files only gets a warning, and isn't called empty. Nor is one that only holds unlisted files or empty folders, since those are named.
+
+### Staging and activating
+- The exports folder and the standby folder can't be inside one another.
+- An export that was made before the active set's needs `--allow-older` even if its number is higher, since it may be from before the numbering started again.
+- If ACTIVE is missing, the comparison is with the latest set, which is the one with the highest number. If ACTIVE is there but can't be read, or the set.json or manifests of the set to compare with can't be, `--allow-older` is needed.
+- `activate` verifies before it compares, so it never suggests `--allow-older` for a damaged set.
+- When a new copy fails its checksum, the original is read again to say which is at fault. If it can't be read by then, that's the failure that's reported.
+- `stage` and `activate` can fail after their set has become active, as when the last line can't be printed. `verify` says which set is active.
+
+### The modes of copies
+- A copy doesn't keep its original's times, and a copied folder's owner always has full access.
+- An NFSv4 ACL counts as an access ACL. A share may show one on every file, and all of its copies are then for their owner alone.
 - If looking for an original's ACL is denied, as for a folder that can be searched but not read, it's taken to have one. On a disk with no extended attributes, it has none. Any other failure to look stops `stage`.
 - A copy's mode is chosen for the group that its set's folder got. If it gets another group, which calls for a narrower mode, `stage` fails before it puts anything in that copy.
-- When a new copy fails its checksum, the original is read again to say which is at fault. If it can't be read by then, that's the failure that's reported.
-- The exports folder and the standby folder can't be inside one another.
-- `stage` and `activate` can fail after their set has become active, as when the last line can't be printed. `verify` says which set is active.
-- `stage`, `activate` and `prune`, even as a dry run, wait for one another in the same standby folder. `list` and `verify` never wait or write.
-- A stored set is damaged if it isn't consistent, or if its set.json leaves out a folder of its exports/ whose name doesn't begin with a dot.
-- A folder whose name begins with a dot is only harmless if it was added. If a manifest lists a file in it, it's searched for additions like any other.
-- A name in a set has to be spelled as its manifest spells it. So a standby disk that changes names, as by merging Data/ with data/, can't hold such an export.
-- A set isn't intact if a folder that staging made in it can't be listed, since it may hide an addition.
-- An export that was made before the active set's needs `--allow-older` even if its number is higher, since it may be from before the numbering started again.
-- If ACTIVE is missing, the chosen set is compared with the latest set, which is the one with the highest number.
-- If ACTIVE is there but can't be read, or the list or manifests of the set to compare with can't be, `stage` and `activate` need `--allow-older`.
+
+### Checking stored sets
 - A set's name is set- and a number that's padded with zeros to six digits, so set-4 and set-0000004 aren't. A file or a link with a set's name is a damaged set.
-- `activate` verifies before it compares, so it never suggests `--allow-older` for a damaged set.
+- A stored set is damaged if it isn't consistent, or if its set.json leaves out a folder of its exports/ whose name doesn't begin with a dot.
+- Every folder that staging made is searched for additions, even one whose name begins with a dot. If one can't be listed, the set isn't intact.
+- A name in a set has to be spelled as its manifest spells it. So a standby disk that changes names, as by merging Data/ with data/, can't hold such an export.
 - `list` prints once it has checked everything, and shows the sets and the star as they are by then. It leaves out a set that was pruned meanwhile, and checks one that was staged meanwhile.
-- `verify --set` has one message for a set that was pruned, earlier or meanwhile, and for one that never existed.
-- If its set is pruned meanwhile, plain `verify` says so on standard error and starts again with the set that's active now, so it may print a second table.
-- `prune` only checks sets from the active one down to the Nth intact one, and with `--damaged` those above the active one too. Plain `prune` doesn't mention a set that fails its check.
-- `prune` checks each set at most once, before it removes any. A check ends at its first failure, so a damaged set stays if a read fails before the damage is found.
-- An error that says something is missing or of the wrong kind only counts for `--damaged` if looking up that path shows the same.
-- `--damaged` names the damaged sets and those that it couldn't check, lowest first, before it removes any. So if a removal fails, it may have named sets that it never reached.
-- Before `prune` removes the highest set, it leaves an empty file such as .used-set-000006, and `stage` numbers new sets after that. If the file can't be made, that's a failed removal, and the set stays. These files are never removed.
-- A set whose removal fails may already have lost its name. Until what's left of it can be freed, each `prune` that isn't a dry run names that set and removes no other.
+- `verify --set` has one message for a set that was pruned, earlier or meanwhile, and for one that never existed. If plain `verify` loses its set that way, it says so on standard error and starts again with the set that's active now, so it may print a second table.
+
+### Pruning
 - An N of 2^63 or more is a wrong command line.
+- Even a dry run waits for `stage`, `activate` or another `prune`.
+- `prune` checks sets from the active one down to the Nth intact one, and with `--damaged` those above the active one too. It checks each at most once, before it removes any.
+- A check ends at its first failure, so a damaged set stays if a read fails before the damage is found. An error that says something is missing or of the wrong kind only counts as damage if looking up that path shows the same.
+- Plain `prune` doesn't mention a set that fails its check. `--damaged` names each, lowest first, before it removes any. So if a removal fails, it may have named sets that it never reached.
+- If the highest set's .used- file can't be made, that's a failed removal, and the set stays. These files are never removed.
+- A set whose removal fails may already have lost its name. Until what's left of it can be freed, each `prune` that isn't a dry run names that set and removes no other.
