@@ -1,4 +1,4 @@
-// Exports for tests, as the files that would be received, and things to put among them.
+// Exports and stored sets for tests, as lists of files, and things to put among them.
 import codec
 import file_details
 import io
@@ -7,15 +7,43 @@ import sha256
 
 pub type Files = List<(Text, Text)>
 
-// An export that's named after its sequence number, and was made at that minute.
-pub fn export_files(system: Str, sequence: Int, read: List<(Text, Int)> = []) -> Files {
-  named_export_files(system, "{sequence}", sequence, minute: sequence, read: read)
+// An export with one file, which says how far it goes.
+pub data Sample {
+  system: Text,
+  name: Text,
+  sequence: Int,
+  exported_at: Moment,
+  read: List<(Text, Int)> = [],
+  file: Text = "rows.csv",
+}
+
+fn checksum(text: Str) -> Text { codec.hex(sha256.sha256(text)) }
+
+fn Sample.rows(self) -> Text { "{@system} up to {@sequence}" }
+
+fn Sample.manifest(self) -> Text {
+  json.object()
+    .put("exported_at", @exported_at)
+    .put("sequence", @sequence)
+    .put("read", Map.of_pairs(@read))
+    .put("files", Map<Text, Text>.of_pairs([(@file, checksum(@rows()))]))
+    .finish()
+}
+
+// `top` is an exports folder, or a set's exports/.
+pub fn Sample.files(self, top: Str = "in") -> Files {
+  folder = "{top}/{@system}/{@name}"
+  [("{folder}/{@file}", @rows()), ("{folder}/manifest.json", @manifest())]
 }
 
 // Minutes count from 2027-01-07 00:00 UTC.
 pub fn time_of(minute: Int) -> Moment { Moment.from_seconds(1_799_280_000 + 60 * minute) }
 
-// The one file, data/rows.csv, says how far it goes.
+// An export in in/ that's named after its sequence number, and was made at that minute.
+pub fn export_files(system: Str, sequence: Int, read: List<(Text, Int)> = []) -> Files {
+  named_export_files(system, "{sequence}", sequence, minute: sequence, read: read)
+}
+
 pub fn named_export_files(
   system: Str,
   name: Str,
@@ -23,37 +51,40 @@ pub fn named_export_files(
   minute: Int,
   read: List<(Text, Int)> = [],
 ) -> Files {
-  rows = "{system} up to {sequence}"
-  manifest = json.object()
-    .put("exported_at", time_of(minute))
-    .put("sequence", sequence)
-    .put("read", Map.of_pairs(read))
-    .put("files", Map<Text, Text>.of_pairs([("data/rows.csv", codec.hex(sha256.sha256(rows)))]))
-    .finish()
-
-  [("in/{system}/{name}/data/rows.csv", rows), ("in/{system}/{name}/manifest.json", manifest)]
+  exported_at = time_of(minute)
+  Sample { system, name, sequence, exported_at, read, file: "data/rows.csv" }.files()
 }
 
-// A set as it's stored in site/, with a branch and a staffing export from a day in January 2025.
+// An export from January 2025 that's named after its day and its hour in UTC, as in 0105-0200.
+pub fn dated(
+  system: Str,
+  day: Int,
+  hour: Int,
+  sequence: Int,
+  read: List<(Text, Int)> = [],
+) -> Sample {
+  name = "01{day.zero_pad(2)}-{hour.zero_pad(2)}00"
+  new_year = Moment.from_seconds(1_735_689_600)
+  Sample { system, name, sequence, exported_at: new_year + 24h * (day - 1) + 1h * hour, read }
+}
+
+// A set as it's stored in site/. Its set.json is spelled out, so a change of format is noticed.
+pub fn set_files(name: Str, samples: [Sample]) -> Files {
+  members = samples.map(sample => {
+    "\"{sample.system}\": \{\"export\": \"{sample.name}\", "
+      + "\"manifest_sha256\": \"{checksum(sample.manifest())}\"}"
+  })
+
+  samples.flat_map(sample => sample.files("site/{name}/exports"))
+    + [("site/{name}/set.json", "\{\"systems\": \{{members.join(", ")}}}\n")]
+}
+
+// A stored set with that day's branch and staffing exports.
 pub fn stored_set(name: Str, day: Int, staffing_hour: Int = 3) -> Files {
-  var files: Files = [], members = List<Text>()
-  for (system, hour, sequence, read) in [
-    ("branch", 2, day, ""),
-    ("staffing", staffing_hour, 10 * day, "\"branch\": {day - 1}"),
-  ] {
-    export = "01{day.zero_pad(2)}-{hour.zero_pad(2)}00"
-    rows = "{system} up to {sequence}\n"
-    manifest = "\{\"exported_at\": \"2025-01-{day.zero_pad(2)}T{hour.zero_pad(2)}:00:00Z\", "
-      + "\"sequence\": {sequence}, \"read\": \{{read}}, "
-      + "\"files\": \{\"rows.csv\": \"{codec.hex(sha256.sha256(rows))}\"}}\n"
-    checksum = codec.hex(sha256.sha256(manifest))
-    members.push("\"{system}\": \{\"export\": \"{export}\", \"manifest_sha256\": \"{checksum}\"}")
-
-    folder = "site/{name}/exports/{system}/{export}"
-    files += [("{folder}/manifest.json", manifest), ("{folder}/rows.csv", rows)]
-  }
-
-  files + [("site/{name}/set.json", "\{\"systems\": \{{members.join(", ")}}}\n")]
+  set_files(name, [
+    dated("branch", day, hour: 2, sequence: day),
+    dated("staffing", day, staffing_hour, sequence: 10 * day, read: [("branch", day - 1)]),
+  ])
 }
 
 pub type Addition = file | link | pipe | empty_folder | full_folder | unreadable_folder

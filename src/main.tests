@@ -1,13 +1,14 @@
 // These tests run the real main on a simulated machine.
-import codec
 import file_details
-import sha256
 import sim
+import time
 import server/scenarios {
   CommandResult, check_all_or_nothing, check_concurrent, main_host, read_file, remove_file,
   run_command, set_disk_fault, write_file,
 }
-import ./fixtures { Addition, Files, export_files, named_export_files, stored_set }
+import ./fixtures {
+  Addition, Files, Sample, dated, export_files, named_export_files, set_files, stored_set,
+}
 
 fn receive(files: Files) {
   for (path, text) in files { write_file(path, text) }
@@ -562,17 +563,7 @@ test "verify shows the active set, and finds damage to it" with scenarios {
   })
 }
 
-// A branch export whose manifest is spelled out, so that a stored set can be written by hand.
-fn branch_export(folder: Str, exported_at: Str, sequence: Int, read: Str = "") -> Files {
-  rows = "branch up to {sequence}\n"
-  manifest = "\{\"exported_at\": \"{exported_at}\", \"sequence\": {sequence}, \"read\": \{{read}}, "
-    + "\"files\": \{\"rows.csv\": \"{codec.hex(sha256.sha256(rows))}\"}}\n"
-  [("{folder}/manifest.json", manifest), ("{folder}/rows.csv", rows)]
-}
-
-fn night_export(top: Str) -> Files {
-  branch_export("{top}/branch/0105-0200", "2025-01-05T02:00:00+00:00", 7)
-}
+fn night_export() -> Sample { dated("branch", day: 5, hour: 2, sequence: 7) }
 
 const night_table = """
     SYSTEM  EXPORT     SEQUENCE  EXPORTED AT
@@ -582,29 +573,22 @@ const night_table = """
 
 const first_copies = "site/set-000001/exports"
 
-// The files, other than the copies, of a site whose only set has one branch export.
-fn site_records(export_name: Str, manifest_sha256: Str) -> Files {
-  member = "\{\"export\": \"{export_name}\", \"manifest_sha256\": \"{manifest_sha256}\"}"
-  [
-    ("site/ACTIVE", "set-000001\n"),
-    ("site/set-000001/set.json", "\{\"systems\": \{\"branch\": {member}}}\n"),
-  ]
+// A site whose only set is active, and has just this export.
+fn site_with(export: Sample) -> Files {
+  set_files("set-000001", [export]) + [("site/ACTIVE", "set-000001\n")]
 }
 
-fn night_site() -> Files {
-  night_export(first_copies)
-    + site_records("0105-0200", "83393cf34092ac8d0e80bf96086999bccdd6f86393577e1ce45e86fb352af57b")
-}
+fn night_site() -> Files { site_with(night_export()) }
 
 test "a set with added data isn't intact, and is left alone for a new one" with scenarios {
-  second = "{first_copies}/branch/0105-0400"
+  later = dated("branch", day: 5, hour: 4, sequence: 9, read: [("staffing", 4)])
   (rows, loose) = ("{first_copies}/branch/0105-0200/rows2.csv", "{first_copies}/rows.csv")
   (added, files): (Text, Files) = each(
     (rows, [(rows, "added\n")]),
     (loose, [(loose, "added\n")]),
-    (second, branch_export(second, "2025-01-05T04:00:00+00:00", 9, `"staffing": 4`)),
+    ("{first_copies}/branch/0105-0400", later.files(first_copies)),
   )
-  with_tool(night_export("in") + night_site() + files, () => {
+  with_tool(night_export().files() + night_site() + files, () => {
     damage = "\"{added}\" was added to the set"
     expect run_command("verify site") == CommandResult {
       exit_code: 1,
@@ -624,7 +608,7 @@ test "a set with added data isn't intact, and is left alone for a new one" with 
 }
 
 test "harmless names in a set get no message" with scenarios {
-  with_tool(night_export("in") + night_site(), () => {
+  with_tool(night_export().files() + night_site(), () => {
     for path in ["0105-0200/Thumbs.db", "desktop.ini", ".snapshot/rows.csv"] {
       write_file("{first_copies}/branch/{path}", "x")
     }
@@ -641,7 +625,7 @@ test "harmless names in a set get no message" with scenarios {
 }
 
 test "lost+found is neither a system nor an export that's arriving" with scenarios {
-  with_tool(night_export("in"), () => {
+  with_tool(night_export().files(), () => {
     write_file("in/lost+found/1234/manifest.json", "\{")
     write_file("in/branch/lost+found/77", "x")
     expect run_command("preview in") == CommandResult { stdout: "Chosen set:\n{night_table}" }
@@ -649,7 +633,7 @@ test "lost+found is neither a system nor an export that's arriving" with scenari
 }
 
 test "a damaged export is named by its path in the exports folder" with scenarios {
-  with_tool(night_export("inbox") + [("site/.keep", "")], () => {
+  with_tool(night_export().files("inbox") + [("site/.keep", "")], () => {
     write_file("inbox/branch/0105-0200/rows.csv", "damaged\n")
     (given, shown) = each(
       ("inbox", "inbox"),
@@ -791,12 +775,13 @@ test "a set that gains a file while it's being copied isn't made active" with sc
   })
 }
 
-fn mistyped_export(top: Str) -> Files {
-  branch_export("{top}/branch/0105-0400", "2205-01-05T04:00:00+00:00", 9)
+fn mistyped_export() -> Sample {
+  exported_at = time.parse("2205-01-05T04:00:00Z") else panic("that's a time")
+  Sample { system: "branch", name: "0105-0400", sequence: 9, exported_at }
 }
 
 test "an export that's dated in the future stops the run" with scenarios {
-  with_tool(night_site() + night_export("in") + mistyped_export("in"), () => {
+  with_tool(night_site() + night_export().files() + mistyped_export().files(), () => {
     before = files_in("site")
     refused = run_command(each("preview in", stage_command, "stage in --to site --allow-older"))
     expect refused.exit_code == 1 and refused.stdout == "" and files_in("site") == before
@@ -808,9 +793,7 @@ test "an export that's dated in the future stops the run" with scenarios {
 }
 
 test "a stored set that's dated in the future is still intact, and compared with" with scenarios {
-  records =
-    site_records("0105-0400", "fd1e76d58d0fedb3161c942139e8819a55e2c09e84817cae7129ee97a5471f9f")
-  with_tool(mistyped_export(first_copies) + records + night_export("in"), () => {
+  with_tool(site_with(mistyped_export()) + night_export().files(), () => {
     expect run_command("verify site") == CommandResult {
       stdout: """
         Active set:
@@ -1618,7 +1601,7 @@ test "a new set is numbered after every set, and every number that's marked as u
 }
 
 test "a mark isn't a set, so the latest set is still reused and compared with" with scenarios {
-  with_tool(night_site() + night_export("in") + [("site/.used-set-000002", "")], () => {
+  with_tool(night_site() + night_export().files() + [("site/.used-set-000002", "")], () => {
     spoil_active(:missing)
     expect run_command(stage_command).stdout
       .ends_with("set-000001 already holds this set, was verified, and is active.\n")
