@@ -68,6 +68,9 @@ pub fn dated(
   Sample { system, name, sequence, exported_at: new_year + 24h * (day - 1) + 1h * hour, read }
 }
 
+// The simulated disk only makes a folder for a file that's written in it.
+pub fn empty_site() -> Files { [("site/.keep", "")] }
+
 // A set as it's stored in site/. Its set.json is spelled out, so a change of format is noticed.
 pub fn set_files(name: Str, samples: [Sample]) -> Files {
   members = samples.map(sample => {

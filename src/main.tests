@@ -7,11 +7,17 @@ import server/scenarios {
   run_command, set_disk_fault, write_file,
 }
 import ./fixtures {
-  Addition, Files, Sample, dated, export_files, named_export_files, set_files, stored_set,
+  Addition, Files, Sample, dated, empty_site, export_files, named_export_files, set_files,
+  stored_set,
 }
 
 fn receive(files: Files) {
   for (path, text) in files { write_file(path, text) }
+}
+
+// For a second exports folder, such as other/in.
+fn receive_under(top: Str, files: Files) {
+  for (path, text) in files { write_file("{top}/{path}", text) }
 }
 
 fn with_tool(files: Files, scene: fn()) {
@@ -182,7 +188,7 @@ const stage_command = "stage in --to site"
 
 // The morning's set is active, and a branch export has since come in that lets all three advance.
 fn with_update_due(scene: fn()) {
-  with_tool(morning() + [("site/notes.txt", "")], () => {
+  with_tool(morning() + empty_site(), () => {
     expect run_command(stage_command) == CommandResult {
       stdout: "{morning_preview}\nset-000001 was copied and verified, and is active.\n",
     }
@@ -286,7 +292,7 @@ fn paths_in(folder: Str) -> List<Text> {
 
 test "whatever a copy lacks is named in a warning, unless something inside it is" (extras: Extras)
     with scenarios {
-  with_tool(export_files("branch", 1) + export_files("branch", 2) + [("site/.keep", "")], () => {
+  with_tool(export_files("branch", 1) + export_files("branch", 2) + empty_site(), () => {
     for extra in extras {
       for export in [1, 2] {
         path = "in/branch/{export}/{extra.folders.map(folder => folder.text).join("/")}"
@@ -402,12 +408,12 @@ test "an older set, or one that lacks a system, is staged only on request" with 
     (export_files("branch", 8), "the active set has documents, but the chosen set doesn't"),
   )
   with_update_due(() => {
-    for (path, text) in remaining { write_file("pruned/{path}", text) }
-    refused = run_command("stage pruned/in --to site")
+    receive_under("other", remaining)
+    refused = run_command("stage other/in --to site")
     expect refused.stderr == "standby: {reason}; pass --allow-older to stage anyway\n"
     expect refused.exit_code == 1 and read_file("site/ACTIVE") == "set-000001\n"
 
-    expect run_command("stage pruned/in --to site --allow-older").exit_code == 0
+    expect run_command("stage other/in --to site --allow-older").exit_code == 0
     expect read_file("site/ACTIVE") == "set-000002\n"
   })
 }
@@ -415,7 +421,7 @@ test "an older set, or one that lacks a system, is staged only on request" with 
 test "of two exports with the same number and time, the name that sorts last is the newer"
     with scenarios {
   (b1, b2) = (named_export_files("branch", "b1", 9, 0), named_export_files("branch", "b2", 9, 0))
-  with_tool(b1 + [("site/notes.txt", "")], () => {
+  with_tool(b1 + empty_site(), () => {
     expect run_command(stage_command).exit_code == 0
     receive(b2)
     expect run_command(stage_command).exit_code == 0
@@ -448,13 +454,13 @@ test "without ACTIVE, a set that's behind the latest one is staged only on reque
     remove_file("site/ACTIVE")
     before = files_in("site")
 
-    for (path, text) in remaining { write_file("pruned/{path}", text) }
-    refused = run_command("stage pruned/in --to site")
+    receive_under("other", remaining)
+    refused = run_command("stage other/in --to site")
     expect refused.stderr
       == "standby: ACTIVE is missing, and the latest set {reason}; pass --allow-older to stage anyway\n"
     expect refused.exit_code == 1 and files_in("site") == before
 
-    expect run_command("stage pruned/in --to site --allow-older").exit_code == 0
+    expect run_command("stage other/in --to site --allow-older").exit_code == 0
     expect read_file("site/ACTIVE") == "set-000003\n"
   })
 }
@@ -515,14 +521,14 @@ fn goes_back(held: Offer?, offered: Offer?) -> Bool {
 
 test "over many runs, the site goes back only on request, and keeps every set" (runs: Runs)
     with scenarios {
-  with_tool([("site/notes.txt", "")], () => {
+  with_tool(empty_site(), () => {
     var held: Run? = none
     for at, run in runs {
       if run.loses_active_first and read_file("site/ACTIVE") is not none {
         remove_file("site/ACTIVE")
       }
 
-      for (path, text) in run.files() { write_file("{at}/{path}", text) }
+      receive_under("{at}", run.files())
       before = files_in("site")
 
       staged =
@@ -633,7 +639,7 @@ test "lost+found is neither a system nor an export that's arriving" with scenari
 }
 
 test "a damaged export is named by its path in the exports folder" with scenarios {
-  with_tool(night_export().files("inbox") + [("site/.keep", "")], () => {
+  with_tool(night_export().files("inbox") + empty_site(), () => {
     write_file("inbox/branch/0105-0200/rows.csv", "damaged\n")
     (given, shown) = each(
       ("inbox", "inbox"),
@@ -671,7 +677,7 @@ test "a misspelled partner fails the run, though the best set becomes active" wi
   previewed = "Steps back:\n"
     + "  branch/2 had read Staffing up to 5, but there are no exports from Staffing.\n\n"
     + "Chosen set:\n{older_branch_table}"
-  with_tool(branch_reading([("Staffing", 5)]) + [("site/.keep", "")], () => {
+  with_tool(branch_reading([("Staffing", 5)]) + empty_site(), () => {
     for how in ["was copied and verified", "already holds this set, was verified"] {
       expect run_command(stage_command) == CommandResult {
         exit_code: 1,
@@ -698,7 +704,7 @@ test "a missing system counts whatever reason the step gives, if anything was re
 }
 
 test "an export that's older than the chosen one may rely on a missing system" with scenarios {
-  with_tool(branch_reading([("Staffing", 5)]) + [("site/.keep", "")], () => {
+  with_tool(branch_reading([("Staffing", 5)]) + empty_site(), () => {
     receive(export_files("branch", 3, [("staffing", 5)]))
     expect run_command(stage_command) == CommandResult {
       stdout: """
@@ -818,13 +824,14 @@ test "whatever the clock says, only an export that's over a day ahead is refused
   clock: Minute,
   allow_older: Bool,
 ) with scenarios {
-  with_tool(named_export_files("branch", "a", 1, exported) + [("site/notes.txt", "")], () => {
+  with_tool(named_export_files("branch", "a", 1, exported) + empty_site(), () => {
+    before = files_in("site")
     now = main_host().run_function(() => Clock.now())
     scenarios.move_clock(fixtures.time_of(clock) - now)
     staged = run_command(stage_command + if allow_older { " --allow-older" } else { "" })
     if exported - clock > 24 * 60 {
       expect staged.exit_code == 1 and staged.stderr.contains("future")
-      expect files_in("site").keys() == ["site/notes.txt"]
+      expect files_in("site") == before
     } else {
       expect staged.exit_code == 0
       scenarios.move_clock(scenarios.day * -3650)
@@ -833,29 +840,22 @@ test "whatever the clock says, only an export that's over a day ahead is refused
   })
 }
 
-// Stages the morning's set, and then gives it the set.json of a set that has just the branch
-// export.
-fn with_shortened_list(scene: fn()) {
-  with_update_due(() => {
-    for (path, text) in export_files("branch", 7) { write_file("pruned/{path}", text) }
-    write_file("other/notes.txt", "")
-    expect run_command("stage pruned/in --to other").exit_code == 0
-    shortened = read_file("other/set-000001/set.json") else panic("a set was staged")
-    write_file("site/set-000001/set.json", shortened)
-    scene()
-  })
-}
-
 test "a set whose list has lost a system isn't intact, compared with or reused" with scenarios {
-  with_shortened_list(() => {
+  with_update_due(() => {
+    // The morning's set gets the set.json of a set that has just the branch export.
+    receive_under("other", export_files("branch", 7) + empty_site())
+    expect run_command("stage other/in --to other/site").exit_code == 0
+    shortened = read_file("other/site/set-000001/set.json") else panic("a set was staged")
+    write_file("site/set-000001/set.json", shortened)
+
     damage = "\"site/set-000001/set.json\" leaves out documents"
     expect run_command("verify site")
       == CommandResult { exit_code: 1, stderr: "standby: {damage}\n" }
 
-    refused = run_command("stage pruned/in --to site")
+    refused = run_command("stage other/in --to site")
     expect refused.exit_code == 1 and refused.stderr.contains(damage)
 
-    expect run_command("stage pruned/in --to site --allow-older").exit_code == 0
+    expect run_command("stage other/in --to site --allow-older").exit_code == 0
     expect run_command("verify site").stdout.ends_with("set-000002 is intact.\n")
   })
 }
@@ -872,7 +872,7 @@ test "the active set is the one that ACTIVE names, even if there's a later one" 
 }
 
 test "verify fails if nothing has been staged" with scenarios {
-  with_tool([("site/notes.txt", "")], () => {
+  with_tool(empty_site(), () => {
     expect run_command("verify site")
       == CommandResult { exit_code: 1, stderr: "standby: the standby folder has no active set\n" }
   })
@@ -886,7 +886,7 @@ test "whatever fails, the active set is whole, and is the previous one or the ne
 
 test "whatever fails in the first run, there's a whole set or none" with scenarios {
   set_time_limit(300s)
-  with_tool(export_files("branch", 1) + [("site/notes.txt", "")], () => {
+  with_tool(export_files("branch", 1) + empty_site(), () => {
     check_all_or_nothing(stage_command, reads: ["verify site"])
   })
 }
@@ -905,8 +905,8 @@ test "a run with older exports can't overtake one with newer ones" with scenario
   set_time_limit(300s)
   stage_older = "stage older/in --to site"
   (first, second) = each((stage_older, stage_command), (stage_command, stage_older))
-  with_tool(export_files("branch", 2) + [("site/notes.txt", "")], () => {
-    for (path, text) in export_files("branch", 1) { write_file("older/{path}", text) }
+  with_tool(export_files("branch", 2) + empty_site(), () => {
+    receive_under("older", export_files("branch", 1))
     check_concurrent(first, second, reads: ["verify site"])
   })
 }
@@ -914,7 +914,7 @@ test "a run with older exports can't overtake one with newer ones" with scenario
 test "an export that's overwritten during a run doesn't spoil the active set" with scenarios {
   set_time_limit(300s)
   last_operation = 250
-  with_tool(export_files("branch", 1) + [("site/notes.txt", "")], () => {
+  with_tool(export_files("branch", 1) + empty_site(), () => {
     expect run_command(stage_command).exit_code == 0
     receive(export_files("branch", 2))
 
@@ -936,7 +936,7 @@ test "a copy in another group is private from the moment that it's made" with sc
   set_time_limit(300s)
   last_operation = 200
   paths: List<Text> = ["", "/branch", "/branch/1", "/branch/1/data", "/branch/1/data/rows.csv"]
-  with_tool(export_files("branch", 1) + [("site/notes.txt", "")], () => {
+  with_tool(export_files("branch", 1) + empty_site(), () => {
     main_host().run_function(
       () => for path in paths {
         file_details.set_metadata(io.Folder.open_to_edit("."), "in{path}", 0o750, group: 1234)
@@ -1449,7 +1449,7 @@ test "whatever fails during prune, each named set is whole, and the next run fin
   })
 }
 
-// A model of the ticket's words, for a site whose sets are activated, damaged and pruned.
+// A model of a site whose sets are activated, damaged, pruned and listed.
 type Number = Int where 1 <= it <= 6
 data Held { day: Small, is_damaged: Bool }
 type Holdings = List<Held> where 1 <= it.size <= 6
