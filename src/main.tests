@@ -27,6 +27,21 @@ fn with_tool(files: Files, scene: fn()) {
   })
 }
 
+// Runs the test once for each of the command's file operations, and calls `meanwhile` just before
+// that one. Its result is none if the command ended first, as it has to by `last_operation`.
+fn run_paused<T>(
+  command: Str,
+  last_operation: Int,
+  meanwhile: concurrent fn() -> T,
+) -> (CommandResult, T?) {
+  operation = each(1..=last_operation)
+  (ended, done) =
+    sim.pause_at_file_operation(operation, 1h, () => run_command(command), _ => meanwhile())
+  if operation == last_operation { expect done is none }  // So none was left out.
+
+  (ended, done)
+}
+
 // The newest staffing export is ahead of the branches, and the newest documents rely on it.
 fn morning() -> Files {
   export_files("branch", 7)
@@ -913,19 +928,16 @@ test "a run with older exports can't overtake one with newer ones" with scenario
 
 test "an export that's overwritten during a run doesn't spoil the active set" with scenarios {
   set_time_limit(300s)
-  last_operation = 250
   with_tool(export_files("branch", 1) + empty_site(), () => {
     expect run_command(stage_command).exit_code == 0
     receive(export_files("branch", 2))
 
-    (operation, file) = (each(1..=last_operation), each("data/rows.csv", "manifest.json"))
-    (staged, overwrite) = sim.pause_at_file_operation(
-      operation,
-      1m,
-      () => run_command(stage_command),
-      _ => write_file("in/branch/2/{file}", "something else"),
+    file = each("data/rows.csv", "manifest.json")
+    (staged, _) = run_paused(
+      stage_command,
+      last_operation: 250,
+      () => write_file("in/branch/2/{file}", "something else"),
     )
-    if operation == last_operation { expect overwrite is none }  // So none was left out.
 
     active = if staged.exit_code == 0 { "set-000002" } else { "set-000001" }
     expect run_command("verify site").stdout.ends_with("{active} is intact.\n")
@@ -934,7 +946,6 @@ test "an export that's overwritten during a run doesn't spoil the active set" wi
 
 test "a copy in another group is private from the moment that it's made" with scenarios {
   set_time_limit(300s)
-  last_operation = 200
   paths: List<Text> = ["", "/branch", "/branch/1", "/branch/1/data", "/branch/1/data/rows.csv"]
   with_tool(export_files("branch", 1) + empty_site(), () => {
     main_host().run_function(
@@ -943,12 +954,10 @@ test "a copy in another group is private from the moment that it's made" with sc
       }
     )
 
-    operation = each(1..=last_operation)
-    (staged, looked) = sim.pause_at_file_operation(
-      operation,
-      1m,
-      () => run_command(stage_command),
-      _ => main_host().run_function(
+    (staged, _) = run_paused(
+      stage_command,
+      last_operation: 200,
+      () => main_host().run_function(
         () => for path in paths {
           copied = file_details.metadata_in(
             io.Folder.open_to_read("site"),
@@ -958,7 +967,6 @@ test "a copy in another group is private from the moment that it's made" with sc
         }
       ),
     )
-    if operation == last_operation { expect looked is none }  // So none was left out.
 
     expect staged.exit_code == 0
   })
@@ -1311,19 +1319,11 @@ test "verify fails if ACTIVE names a set that isn't there" with scenarios {
 // Pauses a command at each of its file operations in turn, and meanwhile replaces set-000001 with
 // set-000002 and prunes it. Then calls `judge` with how the command ended.
 fn with_set_pruned_during(command: Str, judge: fn(CommandResult)) {
-  last_operation = 100
   with_tool(night_site() + export_files("branch", 9), () => {
-    operation = each(1..=last_operation)
-    (ended, pruned) = sim.pause_at_file_operation(
-      operation,
-      1m,
-      () => run_command(command),
-      _ => {
-        expect run_command(stage_command).exit_code == 0
-        expect run_command(prune_command) == CommandResult { stdout: "set-000001 was removed.\n" }
-      },
-    )
-    if operation == last_operation { expect pruned is none }  // So none was left out.
+    (ended, _) = run_paused(command, last_operation: 100, () => {
+      expect run_command(stage_command).exit_code == 0
+      expect run_command(prune_command) == CommandResult { stdout: "set-000001 was removed.\n" }
+    })
 
     judge(ended)
   })
@@ -1366,26 +1366,18 @@ test "verify moves on from a set that's pruned meanwhile" with scenarios {
 test "list and verify don't wait for prune, or see a set that it has partly removed"
     with scenarios {
   set_time_limit(300s)
-  last_operation = 200
   with_tool(night_site() + export_files("branch", 9), () => {
     expect run_command(stage_command).exit_code == 0
 
-    operation = each(1..=last_operation)
-    (pruned, looked) = sim.pause_at_file_operation(
-      operation,
-      1h,
-      () => run_command(prune_command),
-      _ => {
-        (started, before) = (Clock.monotonic(), files_in("site"))
-        for command in ["list site", "verify site"] {
-          ended = run_command(command)
-          expect ended.exit_code == 0 and ended.stderr == ""
-        }
+    (pruned, _) = run_paused(prune_command, last_operation: 200, () => {
+      (started, before) = (Clock.monotonic(), files_in("site"))
+      for command in ["list site", "verify site"] {
+        ended = run_command(command)
+        expect ended.exit_code == 0 and ended.stderr == ""
+      }
 
-        expect Clock.monotonic() - started < 1m and files_in("site") == before
-      },
-    )
-    if operation == last_operation { expect looked is none }  // So none was left out.
+      expect Clock.monotonic() - started < 1m and files_in("site") == before
+    })
 
     expect pruned.exit_code == 0
   })
@@ -1798,16 +1790,9 @@ test "whichever file call fails, --damaged costs no good set" with scenarios {
 
 test "a harmless file that goes away during --damaged doesn't cost its set" with scenarios {
   set_time_limit(300s)
-  (last_operation, thumbs) = (300, "site/set-000002/exports/Thumbs.db")
+  thumbs = "site/set-000002/exports/Thumbs.db"
   with_tool(three_days() + [(thumbs, "")], () => {
-    operation = each(1..=last_operation)
-    (pruned, removed) = sim.pause_at_file_operation(
-      operation,
-      1m,
-      () => run_command(prune_damaged),
-      _ => remove_file(thumbs),
-    )
-    if operation == last_operation { expect removed is none }  // So none was left out.
+    (pruned, _) = run_paused(prune_damaged, last_operation: 300, () => remove_file(thumbs))
 
     expect pruned.stdout == "Nothing to remove.\n"
   })
@@ -1886,19 +1871,15 @@ fn set_second_list(is_bad: Bool, by_mode: Bool) {
 test "a set that turns bad or good during prune is either counted or removed, and never both"
     with scenarios {
   set_time_limit(300s)
-  last_operation = 200
   with_tool(three_days(), () => {
     (is_denied, is_bad_first) = (each(false, true), each(false, true))
     set_second_list(is_bad_first, is_denied)
 
-    operation = each(1..=last_operation)
-    (pruned, changed) = sim.pause_at_file_operation(
-      operation,
-      1m,
-      () => run_command("prune site --keep 2 --damaged"),
-      _ => if read_file(second_list) is not none { set_second_list(not is_bad_first, is_denied) },
+    (pruned, _) = run_paused(
+      "prune site --keep 2 --damaged",
+      last_operation: 200,
+      () => if read_file(second_list) is not none { set_second_list(not is_bad_first, is_denied) },
     )
-    if operation == last_operation { expect changed is none }  // So none was left out.
 
     if_found_bad = if is_denied {
       stderr = denial_line(2, second_list) + unchecked_line
@@ -1963,21 +1944,13 @@ test "--damaged takes turns with stage and with another prune" with scenarios {
 
 test "list doesn't take a new set for the damaged one that was pruned meanwhile" with scenarios {
   set_time_limit(300s)
-  last_operation = 100
   with_tool(night_site() + export_files("branch", 9) + [("site/set-000002", "a file")], () => {
     before = run_command("list site")
-    operation = each(1..=last_operation)
-    (listed, after) = sim.pause_at_file_operation(
-      operation,
-      1m,
-      () => run_command("list site"),
-      _ => {
-        expect run_command(prune_damaged) == removals([2], "was", not_folder_line(2))
-        expect run_command(stage_command).exit_code == 0
-        run_command("list site")
-      },
-    )
-    if operation == last_operation { expect after is none }  // So none was left out.
+    (listed, after) = run_paused("list site", last_operation: 100, () => {
+      expect run_command(prune_damaged) == removals([2], "was", not_folder_line(2))
+      expect run_command(stage_command).exit_code == 0
+      run_command("list site")
+    })
 
     expect listed == before or listed == after
   })
