@@ -1443,12 +1443,14 @@ test "whatever fails during prune, each named set is whole, and the next run fin
 
 // A model of a site whose sets are activated, damaged, pruned and listed.
 type Number = Int where 1 <= it <= 6
-data Held { day: Small, is_damaged: Bool }
+type Day = Int where 1 <= it <= 2
+type Keep = Int where 1 <= it <= 2
+data Held { day: Day, is_damaged: Bool }
 type Holdings = List<Held> where 1 <= it.size <= 6
 
 type Step =
   | activate(Number, allow_older: Bool)
-  | prune(keep: Small, damaged: Bool, dry_run: Bool)
+  | prune(keep: Keep, damaged: Bool, dry_run: Bool)
   | damage(Number)
 
 data Site { sets: Map<Int, Held>, unreadable: List<Int>, active: Int }
