@@ -10,36 +10,9 @@ import ./fixtures {
   Addition, Files, Sample, dated, empty_site, export_files, named_export_files, set_files,
   stored_set,
 }
-
-fn receive(files: Files) {
-  for (path, text) in files { write_file(path, text) }
-}
-
-// For a second exports folder, such as other/in.
-fn receive_under(top: Str, files: Files) {
-  for (path, text) in files { write_file("{top}/{path}", text) }
-}
-
-fn with_tool(files: Files, scene: fn()) {
-  scenarios.run(main, autostart: false, () => {
-    receive(files)
-    scene()
-  })
-}
-
-// Runs the test once for each of the command's file operations, and calls `meanwhile` just before
-// that one. Its result is none if the command ended first, as it has to by `last_operation`.
-fn run_paused<T>(
-  command: Str,
-  last_operation: Int,
-  meanwhile: concurrent fn() -> T,
-) -> (CommandResult, T?) {
-  operation = each(1..=last_operation)
-  (ended, done) =
-    sim.pause_at_file_operation(operation, 1h, () => run_command(command), _ => meanwhile())
-  if operation == last_operation { expect done is none }  // So none was left out.
-
-  (ended, done)
+import ./end_to_end/machine {
+  add, add_link, files_in, names_in_site, prune_command, prune_damaged, receive, receive_under,
+  run_paused, set_mode, stage_command, with_tool,
 }
 
 // The newest staffing export is ahead of the branches, and the newest documents rely on it.
@@ -199,8 +172,6 @@ test "the preview matches a search of every combination" (feeds: [Feed; 3]) with
   })
 }
 
-const stage_command = "stage in --to site"
-
 // The morning's set is active, and a branch export has since come in that lets all three advance.
 fn with_update_due(scene: fn()) {
   with_tool(morning() + empty_site(), () => {
@@ -210,30 +181,6 @@ fn with_update_due(scene: fn()) {
 
     receive(export_files("branch", 9))
     scene()
-  })
-}
-
-fn files_in(folder: Str) -> Map<Text, List<u8>> {
-  main_host().edit_disk(disk => disk.files.filter((path, _) => path.starts_with("{folder}/")))
-}
-
-fn add(path: Str, addition: Addition) {
-  main_host().run_function(() => fixtures.add(io.Folder.open_to_edit("."), path, addition))
-}
-
-fn add_link(path: Str, target: Str) {
-  main_host().edit_disk(disk => {
-    with Fs, Disk, FileInfo, FileControl = edit disk {
-      file_details.make_symlink_below(io.Folder.open_to_edit("."), path, target)
-    }
-  })
-}
-
-fn set_mode(path: Str, mode: Int) {
-  main_host().edit_disk(disk => {
-    with Fs, Disk, FileInfo, FileControl = edit disk {
-      file_details.set_metadata(io.Folder.open_to_edit("."), path, mode)
-    }
   })
 }
 
@@ -1193,8 +1140,6 @@ test "anything else with a set's name is a damaged set" with scenarios {
   })
 }
 
-fn names_in_site() -> List<Text> { main_host().run_function(() => io.list_names("site")) }
-
 test "prune counts intact sets down from the active one, and removes the rest" with scenarios {
   with_tool(five_days(), () => {
     expect run_command(fall_back).exit_code == 0
@@ -1260,8 +1205,6 @@ test "--keep takes a whole number of at least 1" with scenarios {
 fn three_days() -> Files {
   [1, 2, 3].flat_map(day => stored_set("set-00000{day}", day)) + [("site/ACTIVE", "set-000003\n")]
 }
-
-const prune_command = "prune site --keep 1"
 
 test "prune removes links without following them, and leaves other names" with scenarios {
   others: List<Text> = [".removing-notes", ".unfinished-set", "set-000001.bak", "set-1"]
@@ -1676,8 +1619,6 @@ test "--damaged removes nothing if the active set is damaged" with scenarios {
       """
   })
 }
-
-const prune_damaged = "prune site --keep 9 --damaged"
 
 test "--damaged goes on past an unreadable set, and removes a link without following it"
     with scenarios {
