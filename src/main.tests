@@ -7,35 +7,21 @@ import server/scenarios {
   run_command, set_disk_fault, write_file,
 }
 import ./fixtures {
-  Addition, Files, Sample, dated, empty_site, export_files, named_export_files, set_files,
-  stored_set,
+  Addition, Files, Sample, dated, empty_site, export_files, named_export_files, stored_set,
 }
 import ./end_to_end/machine {
   add, add_link, files_in, names_in_site, prune_command, prune_damaged, receive, receive_under,
   run_paused, set_mode, stage_command, with_tool,
 }
-
-// The newest staffing export is ahead of the branches, and the newest documents rely on it.
-fn morning() -> Files {
-  export_files("branch", 7)
-    + export_files("staffing", 40, [("branch", 7)])
-    + export_files("staffing", 47, [("branch", 9)])
-    + export_files("documents", 110, [("staffing", 40)])
-    + export_files("documents", 120, [("staffing", 45), ("branch", 7)])
+import ./end_to_end/messages {
+  damage_line, denial_line, five_days_damage, held_back_line, not_folder_line, reasons_at_top,
+  removals, stored_table, unchecked_line,
 }
-
-const morning_preview = """
-  Steps back:
-    staffing/47 had read branch up to 9, but branch/7 ends at 7.
-    documents/120 had read staffing up to 45, but staffing/40 ends at 40.
-
-  Chosen set:
-    SYSTEM     EXPORT  SEQUENCE  EXPORTED AT
-    branch     7              7  2027-01-07 00:07 +0000
-    documents  110          110  2027-01-07 01:50 +0000
-    staffing   40            40  2027-01-07 00:40 +0000
-
-  """
+import ./end_to_end/sites {
+  BadActive, added_file, branch_rows, damage, damaged_at_top, fall_back, first_copies, five_days,
+  garbled_file, morning, morning_preview, night_export, night_site, night_table, numbered,
+  site_with, spoil_active, three_days, with_update_due,
+}
 
 test "the preview explains each step back" with scenarios {
   with_tool(morning(), () => {
@@ -169,18 +155,6 @@ test "the preview matches a search of every combination" (feeds: [Feed; 3]) with
       ran_out = left.find(0) else panic("no system ran out")
       expect previewed.stdout.ends_with("There is no older export from {system_names[ran_out]}.\n")
     }
-  })
-}
-
-// The morning's set is active, and a branch export has since come in that lets all three advance.
-fn with_update_due(scene: fn()) {
-  with_tool(morning() + empty_site(), () => {
-    expect run_command(stage_command) == CommandResult {
-      stdout: "{morning_preview}\nset-000001 was copied and verified, and is active.\n",
-    }
-
-    receive(export_files("branch", 9))
-    scene()
   })
 }
 
@@ -531,23 +505,6 @@ test "verify shows the active set, and finds damage to it" with scenarios {
   })
 }
 
-fn night_export() -> Sample { dated("branch", day: 5, hour: 2, sequence: 7) }
-
-const night_table = """
-    SYSTEM  EXPORT     SEQUENCE  EXPORTED AT
-    branch  0105-0200         7  2025-01-05 02:00 +0000
-
-  """
-
-const first_copies = "site/set-000001/exports"
-
-// A site whose only set is active, and has just this export.
-fn site_with(export: Sample) -> Files {
-  set_files("set-000001", [export]) + [("site/ACTIVE", "set-000001\n")]
-}
-
-fn night_site() -> Files { site_with(night_export()) }
-
 test "a set with added data isn't intact, and is left alone for a new one" with scenarios {
   later = dated("branch", day: 5, hour: 4, sequence: 9, read: [("staffing", 4)])
   (rows, loose) = ("{first_copies}/branch/0105-0200/rows2.csv", "{first_copies}/rows.csv")
@@ -632,8 +589,6 @@ const older_branch_table = """
 fn missing_line(export: Str, partner: Str) -> Text {
   "standby: {export} relies on {partner}, which has no folder\n"
 }
-
-const held_back_line = "standby: a missing system holds back a newer export\n"
 
 test "a misspelled partner fails the run, though the best set becomes active" with scenarios {
   previewed = "Steps back:\n"
@@ -919,44 +874,6 @@ test "a copy in another group is private from the moment that it's made" with sc
   })
 }
 
-// Five days' sets. The third has an added file, and the fifth, which is active, a garbled one.
-fn five_days() -> Files {
-  stored_set("set-000001", 1)
-    + stored_set("set-000002", 2, staffing_hour: 1)
-    + stored_set("set-000003", 3)
-    + stored_set("set-000004", 4)
-    + stored_set("set-000005", 5)
-    + [
-      (added_file, "extra\n"),
-      (garbled_file, "garbled\n"),
-      ("site/ACTIVE", "set-000005\n"),
-      ("site/notes.txt", "Recovery drill in March\n"),
-    ]
-}
-
-const added_file = "site/set-000003/exports/branch/0103-0200/rows2.csv"
-const garbled_file = "site/set-000005/exports/staffing/0105-0300/rows.csv"
-
-fn stored_table(day: Int) -> Text {
-  """
-    Stored set:
-      SYSTEM    EXPORT     SEQUENCE  EXPORTED AT
-      branch    010{day}-0200         {day}  2025-01-0{day} 02:00 +0000
-      staffing  010{day}-0300        {day}0  2025-01-0{day} 03:00 +0000
-
-    """
-}
-
-type BadActive = missing | malformed | names_no_set
-
-fn spoil_active(how: BadActive) {
-  match how {
-    :missing => remove_file("site/ACTIVE")
-    :malformed => write_file("site/ACTIVE", "4\n")
-    :names_no_set => write_file("site/ACTIVE", "set-000009\n")
-  }
-}
-
 test "any stored set can be verified, whatever state ACTIVE is in" with scenarios {
   with_tool(five_days(), () => {
     if each(false, true) { spoil_active(each(BadActive.all)) }
@@ -984,8 +901,6 @@ test "--set takes the name of a set that's there" with scenarios {
     }
   })
 }
-
-const fall_back = "activate site --set set-000004 --allow-older"
 
 test "an earlier set is made active only on request, and nothing else changes" with scenarios {
   with_tool(five_days(), () => {
@@ -1067,12 +982,6 @@ const five_days_list = """
     set-000003  damaged
     set-000002  intact   oldest export 2025-01-02 01:00 +0000
     set-000001  intact   oldest export 2025-01-01 02:00 +0000
-
-  """
-
-const five_days_damage = """
-  standby: set-000005 is damaged: "{garbled_file}" doesn't match its checksum
-  standby: set-000003 is damaged: "{added_file}" was added to the set
 
   """
 
@@ -1199,11 +1108,6 @@ test "--keep takes a whole number of at least 1" with scenarios {
       expect run_command("prune site {options}").exit_code == 2
     }
   })
-}
-
-// Three intact sets, of which the last is active.
-fn three_days() -> Files {
-  [1, 2, 3].flat_map(day => stored_set("set-00000{day}", day)) + [("site/ACTIVE", "set-000003\n")]
 }
 
 test "prune removes links without following them, and leaves other names" with scenarios {
@@ -1398,23 +1302,6 @@ type Step =
 
 data Site { sets: Map<Int, Held>, unreadable: List<Int>, active: Int }
 
-fn numbered(number: Int) -> Text { "set-00000{number}" }
-fn damage(number: Int) { write_file("site/{numbered(number)}/exports/extra.csv", "") }
-
-fn branch_rows(number: Int, day: Int) -> Text {
-  "site/{numbered(number)}/exports/branch/010{day}-0200/rows.csv"
-}
-
-fn damage_line(number: Int, reason: Str) -> Text {
-  "standby: {numbered(number)} is damaged: {reason}\n"
-}
-
-fn denial_line(number: Int, path: Str) -> Text {
-  "standby: {numbered(number)} stays, because it couldn't be checked: \"{path}\": access is denied\n"
-}
-
-const unchecked_line = "standby: not every set could be checked\n"
-
 fn Site.is_intact(self, number: Int) -> Bool {
   @sets.get(number)?.is_damaged == false and not @unreadable.has(number)
 }
@@ -1556,15 +1443,6 @@ fn after_disk_trouble() -> Files {
     ("site/set-000004/exports/branch/0104-0200/extra.csv", "added later\n"),
     ("site/set-000006", "not a set\n"),
   ]
-}
-
-fn removals(numbers: [Int], verb: Str = "was", reasons: Str = "") -> CommandResult {
-  lines = numbers.map(number => "{numbered(number)} {verb} removed.\n")
-  CommandResult { stdout: lines.join(""), stderr: reasons }
-}
-
-fn not_folder_line(number: Int) -> Text {
-  damage_line(number, "\"site/{numbered(number)}\": it isn't a folder")
 }
 
 test "--damaged removes the damaged sets too, wherever they are" with scenarios {
@@ -1739,15 +1617,6 @@ test "a harmless file that goes away during --damaged doesn't cost its set" with
 
     expect pruned.stdout == "Nothing to remove.\n"
   })
-}
-
-// The third set is active, and the two above it are damaged.
-fn damaged_at_top() -> Files {
-  three_days() + [("site/set-000004", "a file"), ("site/set-000005/exports/extra.csv", "")]
-}
-
-fn reasons_at_top() -> Text {
-  not_folder_line(4) + damage_line(5, "\"site/set-000005/set.json\": no such file or folder")
 }
 
 test "the highest set's number isn't used again once --damaged has removed it" with scenarios {
