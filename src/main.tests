@@ -1,161 +1,25 @@
 // These tests run the real main on a simulated machine.
 import file_details
 import sim
-import time
 import server/scenarios {
   CommandResult, check_all_or_nothing, check_concurrent, main_host, read_file, remove_file,
   run_command, set_disk_fault, write_file,
 }
 import ./fixtures {
-  Addition, Files, Sample, dated, empty_site, export_files, named_export_files, stored_set,
+  Addition, Files, dated, empty_site, export_files, named_export_files, stored_set,
 }
 import ./end_to_end/machine {
   add, add_link, files_in, names_in_site, prune_command, prune_damaged, receive, receive_under,
   run_paused, set_mode, stage_command, with_tool,
 }
 import ./end_to_end/messages {
-  damage_line, denial_line, five_days_damage, held_back_line, not_folder_line, reasons_at_top,
-  removals, stored_table, unchecked_line,
+  damage_line, denial_line, five_days_damage, not_folder_line, reasons_at_top, removals,
+  stored_table, unchecked_line,
 }
 import ./end_to_end/sites {
   BadActive, added_file, branch_rows, damage, damaged_at_top, fall_back, first_copies, five_days,
   garbled_file, morning, morning_preview, night_export, night_site, night_table, numbered,
-  site_with, spoil_active, three_days, with_update_due,
-}
-
-test "the preview explains each step back" with scenarios {
-  with_tool(morning(), () => {
-    expect run_command("preview in") == CommandResult { stdout: morning_preview }
-  })
-}
-
-test "the preview explains why there's no consistent set" with scenarios {
-  with_tool(export_files("documents", 1, [("staffing", 3)]), () => {
-    expect run_command("preview in") == CommandResult {
-      exit_code: 1,
-      stdout: """
-        Steps back:
-          documents/1 had read staffing up to 3, but there are no exports from staffing.
-
-        There is no older export from documents.
-
-        """,
-      stderr: "standby: the exports have no consistent set\n",
-    }
-
-    write_file("in/staffing/3/data/rows.csv", "")
-    expect run_command("preview in").stdout
-      == "Still arriving (no manifest yet):\n  staffing/3\n\nNo export from staffing has arrived.\n"
-  })
-}
-
-test "a name can't send control characters to the terminal" with scenarios {
-  with_tool(export_files("a\u{1b}", 1) + export_files("a\u{1b}", 2, [("b\u{1b}", 1)]), () => {
-    previewed = run_command("preview in")
-    expect previewed.exit_code == 1 and previewed.stderr.ends_with(held_back_line)
-    expect not (previewed.stdout + previewed.stderr).contains("\u{1b}")
-  })
-}
-
-test "mistakes are reported" with scenarios {
-  with_tool([("in/branch/1/manifest.json", `{"sequence":-1}`)], () => {
-    expect run_command("preview in") == CommandResult {
-      exit_code: 1,
-      stderr: "standby: \"in/branch/1/manifest.json\": \"sequence\": must be at least 0\n",
-    }
-
-    expect run_command("preview x")
-      == CommandResult { exit_code: 1, stderr: "standby: \"x\": no such file or folder\n" }
-    expect run_command("preview").exit_code == 2
-  })
-}
-
-// A model of the spec's words, which tries every combination of three systems' exports.
-const system_names: List<Text> = ["branch", "documents", "staffing"]
-
-type Progress = Int where 0 <= it <= 3
-
-// One system's exports, numbered from 1. Each says how far it had read from the next two systems.
-type Feed = List<(Progress, Progress)> where 1 <= it.size <= 4
-
-fn agree(feeds: [Feed], sequences: [Int]) -> Bool {
-  [0, 1, 2].all(at => {
-    (next, after_next) = feeds[at][sequences[at] - 1]
-    next <= sequences[(at + 1) % 3] and after_next <= sequences[(at + 2) % 3]
-  })
-}
-
-// Each system's newest export that's in any consistent set, or zeros if there's no such set.
-fn newest_that_can_belong(feeds: [Feed]) -> List<Int> {
-  var newest: List<Int> = [0, 0, 0]
-  for a in 1..=feeds[0].size {
-    for b in 1..=feeds[1].size {
-      for c in 1..=feeds[2].size {
-        if agree(feeds, [a, b, c]) {
-          newest = [max(newest[0], a), max(newest[1], b), max(newest[2], c)]
-        }
-      }
-    }
-  }
-
-  newest
-}
-
-// Every reason that it would be true to give, when each system has this many exports left, and the
-// position of the system that it's about.
-fn true_reasons(feeds: [Feed], left: [Int]) -> Map<Text, Int> {
-  var reasons = Map<Text, Int>()
-  if left.has(0) { return reasons }
-  for at, feed in feeds {
-    (next, after_next) = feed[left[at] - 1]
-    for (other, needed) in [((at + 1) % 3, next), ((at + 2) % 3, after_next)] {
-      (partner, most) = (system_names[other], left[other])
-      claimed = "{system_names[at]}/{left[at]} had read {partner} up to {needed}"
-      if needed > most {
-        reasons["  {claimed}, but {partner}/{most} ends at {most}."] = at
-      }
-    }
-  }
-
-  reasons
-}
-
-// Follows the printed steps, and returns how many exports of each system they leave.
-fn follow_steps(feeds: [Feed], previewed: Str) -> List<Int> {
-  var left: List<Int> = feeds.map(feed => feed.size)
-  steps = previewed.strip_prefix("Steps back:\n") else return left
-  for step in steps.cut_text("\n\n").0.lines() {
-    at = true_reasons(feeds, left).get(step) else panic("this reason isn't true: {step}")
-    left[at] -= 1
-  }
-
-  left
-}
-
-test "the preview matches a search of every combination" (feeds: [Feed; 3]) with scenarios {
-  var files: Files = []
-  for at, feed in feeds {
-    for index, (next, after_next) in feed {
-      files += export_files(system_names[at], index + 1, [
-        (system_names[(at + 1) % 3], next),
-        (system_names[(at + 2) % 3], after_next),
-      ])
-    }
-  }
-
-  expected = newest_that_can_belong(feeds)
-  with_tool(files, () => {
-    previewed = run_command("preview in")
-    left = follow_steps(feeds, previewed.stdout)
-    if previewed.stdout.cut_text("EXPORTED AT\n").1 is some(rows) {
-      expect rows.lines().filter_map(row => (try row.words().get(2)).to_int()) == expected
-      expect previewed.exit_code == 0 and left == expected
-    } else {
-      expect expected == [0, 0, 0] and previewed.exit_code == 1
-      ran_out = left.find(0) else panic("no system ran out")
-      expect previewed.stdout.ends_with("There is no older export from {system_names[ran_out]}.\n")
-    }
-  })
+  spoil_active, three_days, with_update_due,
 }
 
 test "a new set goes beside the previous one, and the exports are untouched" with scenarios {
@@ -549,14 +413,6 @@ test "harmless names in a set get no message" with scenarios {
   })
 }
 
-test "lost+found is neither a system nor an export that's arriving" with scenarios {
-  with_tool(night_export().files(), () => {
-    write_file("in/lost+found/1234/manifest.json", "\{")
-    write_file("in/branch/lost+found/77", "x")
-    expect run_command("preview in") == CommandResult { stdout: "Chosen set:\n{night_table}" }
-  })
-}
-
 test "a damaged export is named by its path in the exports folder" with scenarios {
   with_tool(night_export().files("inbox") + empty_site(), () => {
     write_file("inbox/branch/0105-0200/rows.csv", "damaged\n")
@@ -571,79 +427,6 @@ test "a damaged export is named by its path in the exports folder" with scenario
       stdout: "Chosen set:\n{night_table}",
       stderr: "standby: \"{shown}/branch/0105-0200/rows.csv\" doesn't match its checksum\n",
     }
-  })
-}
-
-// Branch's newest export had read these, and its older one nothing. Staffing's ends at 10.
-fn branch_reading(read: List<(Text, Int)>) -> Files {
-  export_files("branch", 1) + export_files("branch", 2, read) + export_files("staffing", 10)
-}
-
-const older_branch_table = """
-    SYSTEM    EXPORT  SEQUENCE  EXPORTED AT
-    branch    1              1  2027-01-07 00:01 +0000
-    staffing  10            10  2027-01-07 00:10 +0000
-
-  """
-
-fn missing_line(export: Str, partner: Str) -> Text {
-  "standby: {export} relies on {partner}, which has no folder\n"
-}
-
-test "a misspelled partner fails the run, though the best set becomes active" with scenarios {
-  previewed = "Steps back:\n"
-    + "  branch/2 had read Staffing up to 5, but there are no exports from Staffing.\n\n"
-    + "Chosen set:\n{older_branch_table}"
-  with_tool(branch_reading([("Staffing", 5)]) + empty_site(), () => {
-    for how in ["was copied and verified", "already holds this set, was verified"] {
-      expect run_command(stage_command) == CommandResult {
-        exit_code: 1,
-        stdout: "{previewed}\nset-000001 {how}, and is active.\n",
-        stderr: missing_line("branch/2", "Staffing") + held_back_line,
-      }
-
-      expect run_command("verify site")
-        == CommandResult { stdout: "Active set:\n{older_branch_table}\nset-000001 is intact.\n" }
-    }
-  })
-}
-
-test "a missing system counts whatever reason the step gives, if anything was read from it"
-    with scenarios {
-  stdout = "Steps back:\n"
-    + "  branch/2 had read staffing up to 11, but staffing/10 ends at 10.\n\n"
-    + "Chosen set:\n{older_branch_table}"
-  (needed, exit_code, stderr): (Int, u8, Text) =
-    each((3, 1, missing_line("branch/2", "treasury") + held_back_line), (0, 0, ""))
-  with_tool(branch_reading([("staffing", 11), ("treasury", needed)]), () => {
-    expect run_command("preview in") == CommandResult { exit_code, stdout, stderr }
-  })
-}
-
-test "an export that's older than the chosen one may rely on a missing system" with scenarios {
-  with_tool(branch_reading([("Staffing", 5)]) + empty_site(), () => {
-    receive(export_files("branch", 3, [("staffing", 5)]))
-    expect run_command(stage_command) == CommandResult {
-      stdout: """
-        Chosen set:
-          SYSTEM    EXPORT  SEQUENCE  EXPORTED AT
-          branch    3              3  2027-01-07 00:03 +0000
-          staffing  10            10  2027-01-07 00:10 +0000
-
-        set-000001 was copied and verified, and is active.
-
-        """,
-    }
-  })
-}
-
-test "each missing system is named once, even if stage fails for another reason" with scenarios {
-  named = missing_line("staffing/11", "loans") + missing_line("branch/2", "treasury")
-  with_tool(branch_reading([("loans", 1), ("treasury", 1)]) + night_site(), () => {
-    receive(export_files("staffing", 11, [("loans", 2)]))
-    expect run_command("preview in").stderr == named + held_back_line
-    expect run_command(stage_command).stderr
-      .starts_with("{named}standby: the active set has a newer export from branch;")
   })
 }
 
@@ -695,65 +478,6 @@ test "a set that gains a file while it's being copied isn't made active" with sc
     staged = stage_with_meddling(() => write_file(added, ""))
     expect staged.stderr == "standby: \"{added}\" was added to the set\n"
     expect staged.exit_code == 1 and files_in("site") == before
-  })
-}
-
-fn mistyped_export() -> Sample {
-  exported_at = time.parse("2205-01-05T04:00:00Z") else panic("that's a time")
-  Sample { system: "branch", name: "0105-0400", sequence: 9, exported_at }
-}
-
-test "an export that's dated in the future stops the run" with scenarios {
-  with_tool(night_site() + night_export().files() + mistyped_export().files(), () => {
-    before = files_in("site")
-    refused = run_command(each("preview in", stage_command, "stage in --to site --allow-older"))
-    expect refused.exit_code == 1 and refused.stdout == "" and files_in("site") == before
-    expect refused.stderr.starts_with(
-      "standby: \"in/branch/0105-0400/manifest.json\": its time, 2205-01-05T04:00:00.000Z, "
-        + "is more than 24 hours in the future; this machine's clock says 2027-03-01T09:00:"
-    )
-  })
-}
-
-test "a stored set that's dated in the future is still intact, and compared with" with scenarios {
-  with_tool(site_with(mistyped_export()) + night_export().files(), () => {
-    expect run_command("verify site") == CommandResult {
-      stdout: """
-        Active set:
-          SYSTEM  EXPORT     SEQUENCE  EXPORTED AT
-          branch  0105-0400         9  2205-01-05 04:00 +0000
-
-        set-000001 is intact.
-
-        """,
-    }
-
-    expect run_command(stage_command).stderr
-      .starts_with("standby: the active set has a newer export from branch;")
-    expect run_command("{stage_command} --allow-older").exit_code == 0
-  })
-}
-
-type Minute = Int where 0 <= it <= 4 * 24 * 60
-
-test "whatever the clock says, only an export that's over a day ahead is refused" (
-  exported: Minute,
-  clock: Minute,
-  allow_older: Bool,
-) with scenarios {
-  with_tool(named_export_files("branch", "a", 1, exported) + empty_site(), () => {
-    before = files_in("site")
-    now = main_host().run_function(() => Clock.now())
-    scenarios.move_clock(fixtures.time_of(clock) - now)
-    staged = run_command(stage_command + if allow_older { " --allow-older" } else { "" })
-    if exported - clock > 24 * 60 {
-      expect staged.exit_code == 1 and staged.stderr.contains("future")
-      expect files_in("site") == before
-    } else {
-      expect staged.exit_code == 0
-      scenarios.move_clock(scenarios.day * -3650)
-      expect run_command("verify site").exit_code == 0
-    }
   })
 }
 

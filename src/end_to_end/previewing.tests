@@ -1,0 +1,61 @@
+// What `preview` prints about its choice, and about exports that it can't use.
+import server/scenarios { CommandResult, run_command, write_file }
+import ../fixtures { export_files }
+import ./machine { with_tool }
+import ./messages { held_back_line }
+import ./sites { morning, morning_preview, night_export, night_table }
+
+test "the preview explains each step back" with scenarios {
+  with_tool(morning(), () => {
+    expect run_command("preview in") == CommandResult { stdout: morning_preview }
+  })
+}
+
+test "the preview explains why there's no consistent set" with scenarios {
+  with_tool(export_files("documents", 1, [("staffing", 3)]), () => {
+    expect run_command("preview in") == CommandResult {
+      exit_code: 1,
+      stdout: """
+        Steps back:
+          documents/1 had read staffing up to 3, but there are no exports from staffing.
+
+        There is no older export from documents.
+
+        """,
+      stderr: "standby: the exports have no consistent set\n",
+    }
+
+    write_file("in/staffing/3/data/rows.csv", "")
+    expect run_command("preview in").stdout
+      == "Still arriving (no manifest yet):\n  staffing/3\n\nNo export from staffing has arrived.\n"
+  })
+}
+
+test "lost+found is neither a system nor an export that's arriving" with scenarios {
+  with_tool(night_export().files(), () => {
+    write_file("in/lost+found/1234/manifest.json", "\{")
+    write_file("in/branch/lost+found/77", "x")
+    expect run_command("preview in") == CommandResult { stdout: "Chosen set:\n{night_table}" }
+  })
+}
+
+test "a name can't send control characters to the terminal" with scenarios {
+  with_tool(export_files("a\u{1b}", 1) + export_files("a\u{1b}", 2, [("b\u{1b}", 1)]), () => {
+    previewed = run_command("preview in")
+    expect previewed.exit_code == 1 and previewed.stderr.ends_with(held_back_line)
+    expect not (previewed.stdout + previewed.stderr).contains("\u{1b}")
+  })
+}
+
+test "mistakes are reported" with scenarios {
+  with_tool([("in/branch/1/manifest.json", `{"sequence":-1}`)], () => {
+    expect run_command("preview in") == CommandResult {
+      exit_code: 1,
+      stderr: "standby: \"in/branch/1/manifest.json\": \"sequence\": must be at least 0\n",
+    }
+
+    expect run_command("preview x")
+      == CommandResult { exit_code: 1, stderr: "standby: \"x\": no such file or folder\n" }
+    expect run_command("preview").exit_code == 2
+  })
+}
