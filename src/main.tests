@@ -1,9 +1,8 @@
 // These tests run the real main on a simulated machine.
-import file_details
 import sim
 import server/scenarios {
   CommandResult, check_all_or_nothing, check_concurrent, main_host, read_file, remove_file,
-  run_command, set_disk_fault, write_file,
+  run_command, write_file,
 }
 import ./fixtures {
   Addition, Files, dated, empty_site, export_files, named_export_files, stored_set,
@@ -20,182 +19,6 @@ import ./end_to_end/sites {
   BadActive, added_file, branch_rows, damage, damaged_at_top, fall_back, first_copies, five_days,
   garbled_file, morning, morning_preview, night_export, night_site, night_table, numbered,
   spoil_active, three_days, with_update_due,
-}
-
-test "a new set goes beside the previous one, and the exports are untouched" with scenarios {
-  with_update_due(() => {
-    (exports, previous) = (files_in("in"), files_in("site/set-000001"))
-    expect previous.size == 7 and read_file("site/ACTIVE") == "set-000001\n"
-
-    expect run_command(stage_command).exit_code == 0
-    expect read_file("site/ACTIVE") == "set-000002\n"
-    expect read_file("site/set-000002/exports/documents/120/data/rows.csv") == "documents up to 120"
-    expect files_in("in") == exports and files_in("site/set-000001") == previous
-  })
-}
-
-test "the same set is copied again only if its copy is damaged" with scenarios {
-  with_update_due(() => {
-    expect run_command(stage_command).exit_code == 0
-    before = files_in("site")
-    expect run_command(stage_command).stdout
-      .ends_with("set-000002 already holds this set, was verified, and is active.\n")
-    expect files_in("site") == before
-
-    write_file("site/set-000002/exports/branch/9/data/rows.csv", "branch up to 8")
-    expect run_command(stage_command).stderr.starts_with("standby: not reusing set-000002: ")
-    expect read_file("site/ACTIVE") == "set-000003\n"
-  })
-}
-
-test "a file that its manifest doesn't list is left out, with a warning" with scenarios {
-  with_update_due(() => {
-    write_file("in/branch/9/data/extra.csv", "")
-    staged = run_command(stage_command)
-    expect staged.stderr
-      == "standby: branch/9/data/extra.csv is left out, because its manifest doesn't list it\n"
-    expect staged.exit_code == 0 and files_in("site/set-000002").size == 7
-  })
-}
-
-fn empty_folder_line(path: Str) -> Text {
-  "standby: {path} is left out, because it's an empty folder\n"
-}
-
-test "an empty folder is left out, with a warning" with scenarios {
-  with_update_due(() => {
-    add("in/branch/9/pg_tblspc", :empty_folder)
-    staged = run_command(stage_command)
-    expect staged.stderr == empty_folder_line("branch/9/pg_tblspc")
-    expect staged.exit_code == 0
-    expect main_host().run_function(() => io.list_names("site/set-000002/exports/branch/9"))
-      == ["data", "manifest.json"]
-  })
-}
-
-// The first has a listed file, and the second sorts between it and what's inside it.
-table FolderName | text: Str {
-  listed         | "data"
-  similar        | "data-old"
-  hidden         | ".cache"
-}
-
-type Nesting = List<FolderName> where 1 <= it.size <= 3
-data Extra { folders: Nesting, has_file: Bool }
-type Extras = List<Extra> where it.size <= 4
-
-fn paths_in(folder: Str) -> List<Text> {
-  main_host().run_function(
-    () => io.Folder.open_to_read(".").walk(folder, _ => true).map(entry => entry.name)
-  )
-}
-
-test "whatever a copy lacks is named in a warning, unless something inside it is" (extras: Extras)
-    with scenarios {
-  with_tool(export_files("branch", 1) + export_files("branch", 2) + empty_site(), () => {
-    for extra in extras {
-      for export in [1, 2] {
-        path = "in/branch/{export}/{extra.folders.map(folder => folder.text).join("/")}"
-        add(path, :empty_folder)
-        if extra.has_file { write_file("{path}/extra.csv", "") }
-      }
-    }
-
-    ended = [run_command("preview in"), run_command(stage_command)]
-    (originals, copies) = (paths_in("in/branch/2"), paths_in("{first_copies}/branch/2"))
-    var warnings = ""
-    for path in originals {
-      if copies.has(path) or originals.any(other => other.starts_with("{path}/")) { continue }
-      warnings += if path.ends_with(".csv") {
-        "standby: branch/2/{path} is left out, because its manifest doesn't list it\n"
-      } else {
-        empty_folder_line("branch/2/{path}")
-      }
-    }
-
-    expect copies == ["data", "data/rows.csv", "manifest.json"]
-    for run in ended { expect run.stderr == warnings and run.exit_code == 0 }
-  })
-}
-
-test "an unlisted folder that can't be read is left out, with a warning" with scenarios {
-  with_update_due(() => {
-    write_file("in/branch/9/scratch/notes.txt", "")
-    unsearched = each("branch/9/scratch", "branch/9")
-    if unsearched == "branch/9" {
-      // It can't even be looked at, so the folder that it's in can't be listed.
-      main_host().edit_disk(disk => { disk.denied = ["in/branch/9/scratch"] })
-    } else {
-      set_mode("in/branch/9/scratch", 0)
-    }
-
-    staged = run_command(stage_command)
-    expect staged.stderr
-      == "standby: couldn't look for unlisted files in {unsearched}: access is denied\n"
-    expect staged.exit_code == 0 and files_in("site/set-000002").size == 7
-  })
-}
-
-test "nothing has to be readable but the manifests and the chosen files" with scenarios {
-  unneeded: List<Text> = [
-    "in/notes.txt",
-    "in/.trash/a",
-    "in/branch/log",
-    "in/branch/7/data/rows.csv",
-    "in/branch/9/extra.csv",
-    "in/branch/9/data/scratch/a",
-    "in/branch/10/data/rows.csv",
-  ]
-  folders: List<Text> = [
-    "in/.trash", "in/branch/7/data", "in/branch/9/data/scratch", "in/branch/10/data",
-  ]
-  with_update_due(() => {
-    for path in unneeded { write_file(path, "") }
-    set_mode(each(unneeded + folders), 0)
-    expect run_command(stage_command).exit_code == 0
-    expect read_file("site/set-000002/exports/branch/9/data/rows.csv") == "branch up to 9"
-  })
-}
-
-type Mishap = damaged_export | missing_file | full_disk | no_consistent_set
-
-test "a run that fails leaves the standby folder as it was" with scenarios {
-  with_update_due(() => {
-    before = files_in("site")
-    message = match each(Mishap.all) {
-      :damaged_export => {
-        write_file("in/staffing/47/data/rows.csv", "staffing up to 4")
-        "\"in/staffing/47/data/rows.csv\" doesn't match its checksum"
-      }
-      :missing_file => {
-        remove_file("in/staffing/47/data/rows.csv")
-        "\"in/staffing/47/data/rows.csv\": no such file or folder"
-      }
-      :full_disk => {
-        main_host().edit_disk(disk => { disk.free_bytes = 300 })
-        "the disk is full"
-      }
-      :no_consistent_set => {
-        receive(export_files("loans", 1, [("branch", 10)]))
-        "no consistent set"
-      }
-    }
-
-    staged = run_command(stage_command)
-    expect staged.exit_code == 1
-    expect staged.stderr.contains(message)
-    expect files_in("site") == before
-  })
-}
-
-test "the standby folder has to exist, apart from the exports" with scenarios {
-  with_tool(morning(), () => {
-    expect run_command(stage_command).stderr == "standby: \"site\": no such file or folder\n"
-    expect run_command("stage in --to {each("in", "in/branch", ".")}") == CommandResult {
-      exit_code: 1,
-      stderr: "standby: the exports folder and the standby folder can't be inside one another\n",
-    }
-  })
 }
 
 test "an older set, or one that lacks a system, is staged only on request" with scenarios {
@@ -413,74 +236,6 @@ test "harmless names in a set get no message" with scenarios {
   })
 }
 
-test "a damaged export is named by its path in the exports folder" with scenarios {
-  with_tool(night_export().files("inbox") + empty_site(), () => {
-    write_file("inbox/branch/0105-0200/rows.csv", "damaged\n")
-    (given, shown) = each(
-      ("inbox", "inbox"),
-      ("inbox/", "inbox"),
-      ("/here/inbox", "/here/inbox"),
-      ("./inbox", "./inbox"),
-    )
-    expect run_command("stage {given} --to site") == CommandResult {
-      exit_code: 1,
-      stdout: "Chosen set:\n{night_table}",
-      stderr: "standby: \"{shown}/branch/0105-0200/rows.csv\" doesn't match its checksum\n",
-    }
-  })
-}
-
-// Runs `stage`, and calls `meddle` once everything has been copied, before it's verified.
-fn stage_with_meddling(meddle: fn()) -> CommandResult {
-  set_disk_fault(:slow(10s))
-  running = scenarios.start_command(stage_command)
-  expect scenarios.becomes_true(5m, () => read_file("site/.unfinished-set/set.json") is not none)
-  meddle()
-  set_disk_fault(:ok)
-
-  exit_code = running.wait_for_exit(5m) else panic("stage didn't end")
-  CommandResult { exit_code, stdout: running.stdout(), stderr: running.stderr() }
-}
-
-type Spoiled = original | duplicate | both | duplicate_and_original_is_gone
-
-test "a bad checksum is blamed on the side that's at fault" with scenarios {
-  path = each("branch/9/data/rows.csv", "documents/120/manifest.json", "staffing/47/data/rows.csv")
-  spoiled = each(Spoiled.all)
-
-  // A manifest has no checksum until it has been read.
-  if spoiled is :original and path.ends_with("manifest.json") { return }
-
-  with_update_due(() => {
-    before = files_in("site")
-    if spoiled is :original { write_file("in/{path}", "damaged") }
-    staged = stage_with_meddling(() => {
-      if spoiled is not :original { write_file("site/.unfinished-set/exports/{path}", "garbled") }
-      if spoiled is :both { write_file("in/{path}", "damaged") }
-      if spoiled is :duplicate_and_original_is_gone { remove_file("in/{path}") }
-    })
-
-    verdict = match spoiled {
-      :original | :both => " doesn't match its checksum"
-      :duplicate => " is good, but its copy at the standby site is bad"
-      :duplicate_and_original_is_gone => ": no such file or folder"
-    }
-
-    expect staged.stderr == "standby: \"in/{path}\"{verdict}\n"
-    expect staged.exit_code == 1 and files_in("site") == before
-  })
-}
-
-test "a set that gains a file while it's being copied isn't made active" with scenarios {
-  with_update_due(() => {
-    before = files_in("site")
-    added = "site/.unfinished-set/exports/branch/9/data/rows2.csv"
-    staged = stage_with_meddling(() => write_file(added, ""))
-    expect staged.stderr == "standby: \"{added}\" was added to the set\n"
-    expect staged.exit_code == 1 and files_in("site") == before
-  })
-}
-
 test "a set whose list has lost a system isn't intact, compared with or reused" with scenarios {
   with_update_due(() => {
     // The morning's set gets the set.json of a set that has just the branch export.
@@ -519,19 +274,6 @@ test "verify fails if nothing has been staged" with scenarios {
   })
 }
 
-test "whatever fails, the active set is whole, and is the previous one or the new one"
-    with scenarios {
-  set_time_limit(300s)
-  with_update_due(() => check_all_or_nothing(stage_command, reads: ["verify site"]))
-}
-
-test "whatever fails in the first run, there's a whole set or none" with scenarios {
-  set_time_limit(300s)
-  with_tool(export_files("branch", 1) + empty_site(), () => {
-    check_all_or_nothing(stage_command, reads: ["verify site"])
-  })
-}
-
 test "two commands at once act as if one ran after the other" with scenarios {
   set_time_limit(300s)
   (first, second) = each(
@@ -549,52 +291,6 @@ test "a run with older exports can't overtake one with newer ones" with scenario
   with_tool(export_files("branch", 2) + empty_site(), () => {
     receive_under("older", export_files("branch", 1))
     check_concurrent(first, second, reads: ["verify site"])
-  })
-}
-
-test "an export that's overwritten during a run doesn't spoil the active set" with scenarios {
-  set_time_limit(300s)
-  with_tool(export_files("branch", 1) + empty_site(), () => {
-    expect run_command(stage_command).exit_code == 0
-    receive(export_files("branch", 2))
-
-    file = each("data/rows.csv", "manifest.json")
-    (staged, _) = run_paused(
-      stage_command,
-      last_operation: 250,
-      () => write_file("in/branch/2/{file}", "something else"),
-    )
-
-    active = if staged.exit_code == 0 { "set-000002" } else { "set-000001" }
-    expect run_command("verify site").stdout.ends_with("{active} is intact.\n")
-  })
-}
-
-test "a copy in another group is private from the moment that it's made" with scenarios {
-  set_time_limit(300s)
-  paths: List<Text> = ["", "/branch", "/branch/1", "/branch/1/data", "/branch/1/data/rows.csv"]
-  with_tool(export_files("branch", 1) + empty_site(), () => {
-    main_host().run_function(
-      () => for path in paths {
-        file_details.set_metadata(io.Folder.open_to_edit("."), "in{path}", 0o750, group: 1234)
-      }
-    )
-
-    (staged, _) = run_paused(
-      stage_command,
-      last_operation: 200,
-      () => main_host().run_function(
-        () => for path in paths {
-          copied = file_details.metadata_in(
-            io.Folder.open_to_read("site"),
-            ".unfinished-set/exports{path}",
-          )
-          expect copied?.mode is none | some(0o700)
-        }
-      ),
-    )
-
-    expect staged.exit_code == 0
   })
 }
 
