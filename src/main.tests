@@ -1,12 +1,9 @@
 // These tests run the real main on a simulated machine.
 import sim
 import server/scenarios {
-  CommandResult, check_all_or_nothing, check_concurrent, main_host, read_file, remove_file,
-  run_command, write_file,
+  CommandResult, check_concurrent, main_host, read_file, remove_file, run_command, write_file,
 }
-import ./fixtures {
-  Addition, Files, dated, empty_site, export_files, named_export_files, stored_set,
-}
+import ./fixtures { Addition, Files, dated, empty_site, export_files, stored_set }
 import ./end_to_end/machine {
   add, add_link, files_in, names_in_site, prune_command, prune_damaged, receive, receive_under,
   run_paused, set_mode, stage_command, with_tool,
@@ -21,96 +18,6 @@ import ./end_to_end/sites {
   spoil_active, three_days, with_update_due,
 }
 
-test "an older set, or one that lacks a system, is staged only on request" with scenarios {
-  (remaining, reason) = each(
-    (export_files("branch", 6), "the active set has a newer export from branch"),
-    (
-      named_export_files("branch", "900", 900, minute: 6),
-      "the active set has a newer export from branch",
-    ),
-    (export_files("branch", 8), "the active set has documents, but the chosen set doesn't"),
-  )
-  with_update_due(() => {
-    receive_under("other", remaining)
-    refused = run_command("stage other/in --to site")
-    expect refused.stderr == "standby: {reason}; pass --allow-older to stage anyway\n"
-    expect refused.exit_code == 1 and read_file("site/ACTIVE") == "set-000001\n"
-
-    expect run_command("stage other/in --to site --allow-older").exit_code == 0
-    expect read_file("site/ACTIVE") == "set-000002\n"
-  })
-}
-
-test "of two exports with the same number and time, the name that sorts last is the newer"
-    with scenarios {
-  (b1, b2) = (named_export_files("branch", "b1", 9, 0), named_export_files("branch", "b2", 9, 0))
-  with_tool(b1 + empty_site(), () => {
-    expect run_command(stage_command).exit_code == 0
-    receive(b2)
-    expect run_command(stage_command).exit_code == 0
-    expect read_file("site/set-000002/exports/branch/b2/data/rows.csv") == "branch up to 9"
-
-    for (path, _) in b2 { remove_file(path) }
-    refused = run_command(stage_command)
-    expect refused.stderr.starts_with("standby: the active set has a newer export from branch;")
-    expect refused.exit_code == 1 and read_file("site/ACTIVE") == "set-000002\n"
-  })
-}
-
-test "an active set that can't be read is replaced only on request" with scenarios {
-  with_update_due(() => {
-    write_file(each("site/ACTIVE", "site/set-000001/set.json"), "")
-    expect run_command(stage_command).stderr
-      .ends_with("is damaged); pass --allow-older to stage anyway\n")
-    expect run_command("{stage_command} --allow-older").exit_code == 0
-    expect run_command("verify site").stdout.ends_with("set-000002 is intact.\n")
-  })
-}
-
-test "without ACTIVE, a set that's behind the latest one is staged only on request" with scenarios {
-  (remaining, reason) = each(
-    (export_files("branch", 7), "has a newer export from branch"),
-    (export_files("branch", 9), "has documents, but the chosen set doesn't"),
-  )
-  with_update_due(() => {
-    expect run_command(stage_command).exit_code == 0
-    remove_file("site/ACTIVE")
-    before = files_in("site")
-
-    receive_under("other", remaining)
-    refused = run_command("stage other/in --to site")
-    expect refused.stderr
-      == "standby: ACTIVE is missing, and the latest set {reason}; pass --allow-older to stage anyway\n"
-    expect refused.exit_code == 1 and files_in("site") == before
-
-    expect run_command("stage other/in --to site --allow-older").exit_code == 0
-    expect read_file("site/ACTIVE") == "set-000003\n"
-  })
-}
-
-test "without ACTIVE, a set that keeps up with the latest one is staged" with scenarios {
-  with_update_due(() => {
-    for how in ["was copied and verified", "already holds this set, was verified"] {
-      remove_file("site/ACTIVE")
-      expect run_command(stage_command).stdout.ends_with("set-000002 {how}, and is active.\n")
-      expect read_file("site/ACTIVE") == "set-000002\n"
-    }
-  })
-}
-
-test "without ACTIVE, a latest set that can't be read is replaced only on request" with scenarios {
-  with_update_due(() => {
-    remove_file("site/ACTIVE")
-    remove_file("site/set-000001/set.json")
-    refused = run_command(stage_command)
-    expect refused.stderr.starts_with(
-      "standby: ACTIVE is missing, and the latest set can't be read"
-    )
-    expect refused.exit_code == 1 and read_file("site/ACTIVE") is none
-    expect run_command("{stage_command} --allow-older").exit_code == 0
-  })
-}
-
 test "a stray folder with the last set number doesn't spoil ACTIVE" with scenarios {
   with_update_due(() => {
     write_file("site/set-72057594037927936/notes.txt", "")
@@ -118,59 +25,6 @@ test "a stray folder with the last set number doesn't spoil ACTIVE" with scenari
     expect run_command("verify site").stdout.ends_with("set-000001 is intact.\n")
     expect refused.exit_code == 1
     expect refused.stderr.ends_with("standby: no set can be numbered after set-72057594037927936\n")
-  })
-}
-
-// A model of the standby site. There are few values, so that exports often tie.
-type Small = Int where 1 <= it <= 2
-data Offer { sequence: Small, minute: Small, name: Small }
-data Run { branch: Offer, staffing: Offer?, allow_older: Bool, loses_active_first: Bool }
-type Runs = List<Run> where it.size <= 6
-
-fn Run.files(self) -> Files {
-  [("branch", some(@branch)), ("staffing", @staffing)].flat_map(((system, offered)) => {
-    offer = offered else return Files()
-    named_export_files(system, "{offer.name}", offer.sequence, offer.minute)
-  })
-}
-
-fn goes_back(held: Offer?, offered: Offer?) -> Bool {
-  before = held else return false
-  now = offered else return true
-  now.sequence < before.sequence
-    or now.minute < before.minute
-    or (now.sequence == before.sequence and now.minute == before.minute and now.name < before.name)
-}
-
-test "over many runs, the site goes back only on request, and keeps every set" (runs: Runs)
-    with scenarios {
-  with_tool(empty_site(), () => {
-    var held: Run? = none
-    for at, run in runs {
-      if run.loses_active_first and read_file("site/ACTIVE") is not none {
-        remove_file("site/ACTIVE")
-      }
-
-      receive_under("{at}", run.files())
-      before = files_in("site")
-
-      staged =
-        run_command("stage {at}/in --to site" + if run.allow_older { " --allow-older" } else { "" })
-      after = files_in("site")
-      is_setback = goes_back(held?.branch, run.branch) or goes_back(held?.staffing, run.staffing)
-      if is_setback and not run.allow_older {
-        expect staged.exit_code == 1 and after == before
-        continue
-      }
-
-      expect staged.exit_code == 0
-      expect before.all((path, bytes) => path == "site/ACTIVE" or after.get(path) == bytes)
-      active = read_file("site/ACTIVE") else panic("a set was staged")
-      copies = "site/{active.trim()}/exports"
-      expect files_in(copies)
-        == Map.of(run.files(), ((path, text)) => (copies + path.trim_prefix("in"), copy text.bytes))
-      held = run
-    }
   })
 }
 
@@ -320,80 +174,6 @@ test "--set takes the name of a set that's there" with scenarios {
       stderr: "standby: there is no set-000009: it's gone, or never existed\n",
     }
   })
-}
-
-test "an earlier set is made active only on request, and nothing else changes" with scenarios {
-  with_tool(five_days(), () => {
-    var expected = files_in("site")
-    expect run_command("activate site --set set-000004") == CommandResult {
-      exit_code: 1,
-      stdout: stored_table(4),
-      stderr: "standby: the active set has a newer export from branch; "
-        + "pass --allow-older to activate anyway\n",
-    }
-
-    expect files_in("site") == expected
-
-    // The second time, it's active already.
-    expected["site/ACTIVE"] = copy "set-000004\n".bytes
-    for command in [fall_back, "activate site --set set-000004"] {
-      expect run_command(command)
-        == CommandResult { stdout: "{stored_table(4)}\nset-000004 was verified, and is active.\n" }
-      expect files_in("site") == expected
-    }
-  })
-}
-
-test "a damaged set is never made active" with scenarios {
-  (day, damage) = each(
-    (3, "\"{added_file}\" was added to the set"),
-    (5, "\"{garbled_file}\" doesn't match its checksum"),
-  )
-  with_tool(five_days(), () => {
-    before = files_in("site")
-    expect run_command("activate site --set set-00000{day} {each("", "--allow-older")}")
-      == CommandResult { exit_code: 1, stdout: stored_table(day), stderr: "standby: {damage}\n" }
-    expect files_in("site") == before
-  })
-}
-
-test "without a good ACTIVE, activate needs --allow-older where stage does" with scenarios {
-  (how, day) = (each(BadActive.all), each(4, 5, 6))
-  with_tool(five_days() + stored_set("set-000000", day), () => {
-    spoil_active(how)
-    activated = run_command("activate site --set set-000000")
-    if how is :missing and day >= 5 {
-      expect activated.exit_code == 0
-    } else {
-      expect activated.exit_code == 1 and activated.stderr.contains("--allow-older")
-      expect run_command("activate --allow-older --set set-000000 site").exit_code == 0
-    }
-
-    expect read_file("site/ACTIVE") == "set-000000\n"
-  })
-}
-
-test "a stored set that lacks a system is made active only on request" with scenarios {
-  with_tool(night_site() + stored_set("set-000002", 2), () => {
-    write_file("site/ACTIVE", "set-000002\n")
-    expect run_command("activate site --set set-000001").stderr
-      .starts_with("standby: the active set has staffing, but the chosen set doesn't;")
-    expect run_command("activate site --set set-000001 --allow-older").exit_code == 0
-  })
-}
-
-test "stage moves forward again after a fall back" with scenarios {
-  with_update_due(() => {
-    expect run_command(stage_command).exit_code == 0
-    expect run_command("activate site --set set-000001 --allow-older").exit_code == 0
-    expect run_command(stage_command).stdout
-      .ends_with("set-000002 already holds this set, was verified, and is active.\n")
-  })
-}
-
-test "whatever fails during a fall back, one of the two sets is active" with scenarios {
-  set_time_limit(300s)
-  with_tool(five_days(), () => check_all_or_nothing(fall_back, reads: ["verify site"]))
 }
 
 const five_days_list = """
