@@ -1,8 +1,10 @@
 // When `stage` and `activate` need --allow-older.
-import server/scenarios { read_file, remove_file, run_command, write_file }
-import ../fixtures { empty_site, export_files, named_export_files, stored_set }
+import server/scenarios { CommandResult, read_file, remove_file, run_command, write_file }
+import ../fixtures { dated, empty_site, export_files, named_export_files, stored_set }
 import ./machine { files_in, receive, receive_under, stage_command, with_tool }
-import ./sites { BadActive, five_days, night_site, spoil_active, with_update_due }
+import ./sites {
+  BadActive, five_days, night_export, night_site, night_table, spoil_active, with_update_due,
+}
 
 test "an older set, or one that lacks a system, is staged only on request" with scenarios {
   (remaining, reason) = each(
@@ -40,6 +42,18 @@ test "of two exports with the same number and time, the name that sorts last is 
   })
 }
 
+test "numbering that started again is refused even with --allow-older" with scenarios {
+  before = dated("branch", day: 1, hour: 2, sequence: 900)
+  restarted = dated("branch", day: 2, hour: 2, sequence: 1)
+  with_tool(before.files() + restarted.files() + empty_site(), () => {
+    expect run_command("{stage_command} --allow-older") == CommandResult {
+      exit_code: 1,
+      stderr: "standby: \"branch/0102-0200\" was exported after branch/0101-0200, "
+        + "but has a lower sequence number\n",
+    }
+  })
+}
+
 test "an active set that can't be read is replaced only on request" with scenarios {
   with_update_due(() => {
     write_file(each("site/ACTIVE", "site/set-000001/set.json"), "")
@@ -68,6 +82,17 @@ test "without ACTIVE, a set that's behind the latest one is staged only on reque
 
     expect run_command("stage other/in --to site --allow-older").exit_code == 0
     expect read_file("site/ACTIVE") == "set-000003\n"
+  })
+}
+
+test "a set is previewed even if it's then refused" with scenarios {
+  with_tool(stored_set("set-000001", 1) + night_export().files(), () => {
+    expect run_command(stage_command) == CommandResult {
+      exit_code: 1,
+      stdout: "Chosen set:\n{night_table}",
+      stderr: "standby: ACTIVE is missing, and the latest set has staffing, "
+        + "but the chosen set doesn't; pass --allow-older to stage anyway\n",
+    }
   })
 }
 

@@ -1,5 +1,5 @@
 // What `list` says about each set, and about ACTIVE.
-import server/scenarios { CommandResult, run_command }
+import server/scenarios { CommandResult, run_command, write_file }
 import ../fixtures { Addition, stored_set }
 import ./machine { add, add_link, with_tool }
 import ./messages { five_days_damage }
@@ -50,6 +50,7 @@ test "without a good ACTIVE, the sets are still listed" with scenarios {
 
 test "other names aren't listed" with scenarios {
   with_tool(stored_set("set-1", 1) + stored_set(".unfinished-set", 2), () => {
+    write_file("site/.used-set-000002", "")
     expect run_command("list site") == CommandResult {
       exit_code: 1,
       stdout: "There are no sets.\n",

@@ -1,6 +1,9 @@
 // The number that a new set gets, which is never one that has been used.
-import server/scenarios { main_host, run_command, write_file }
-import ./machine { files_in, names_in_site, prune_command, prune_damaged, stage_command, with_tool }
+import server/scenarios { CommandResult, main_host, read_file, run_command, write_file }
+import ../fixtures { named_export_files, stored_set }
+import ./machine {
+  files_in, names_in_site, prune_command, prune_damaged, receive, stage_command, with_tool,
+}
 import ./messages { reasons_at_top, removals }
 import ./sites {
   damaged_at_top, morning, night_export, night_site, spoil_active, three_days, with_update_due,
@@ -57,6 +60,31 @@ test "the highest set's number isn't used again once --damaged has removed it" w
     if each(false, true) { spoil_active(:missing) }
     expect run_command(stage_command).stdout
       .ends_with("set-000006 was copied and verified, and is active.\n")
+  })
+}
+
+test "a set that's numbered after a mark is reused like any other" with scenarios {
+  with_tool(night_site() + stored_set("set-000002", 2), () => {
+    listed = read_file("site/set-000002/set.json") else panic("the set has a list")
+    write_file("site/set-000002/set.json", listed.replace("0102-0200", ".."))
+    expect run_command(prune_damaged).stdout == "set-000002 was removed.\n"
+
+    for (name, minute) in [("a", 60), ("b", 60), ("c", 0)] {
+      receive(named_export_files("branch", name, 7, minute))
+    }
+
+    for how in ["was copied and verified", "already holds this set, was verified"] {
+      expect run_command(stage_command) == CommandResult {
+        stdout: """
+          Chosen set:
+            SYSTEM  EXPORT  SEQUENCE  EXPORTED AT
+            branch  b              7  2027-01-07 01:00 +0000
+
+          set-000003 {how}, and is active.
+
+          """,
+      }
+    }
   })
 }
 

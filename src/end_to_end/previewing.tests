@@ -1,6 +1,6 @@
 // What `preview` prints about its choice, and about exports that it can't use.
 import server/scenarios { CommandResult, run_command, write_file }
-import ../fixtures { export_files }
+import ../fixtures { dated, export_files }
 import ./machine { with_tool }
 import ./messages { held_back_line }
 import ./sites { morning, morning_preview, night_export, night_table }
@@ -8,6 +8,40 @@ import ./sites { morning, morning_preview, night_export, night_table }
 test "the preview explains each step back" with scenarios {
   with_tool(morning(), () => {
     expect run_command("preview in") == CommandResult { stdout: morning_preview }
+  })
+}
+
+test "steps go back and forth between two systems, past an export that's arriving" with scenarios {
+  received = [
+    dated("branch", day: 1, hour: 2, sequence: 1, read: [("staffing", 10)]),
+    dated("branch", day: 2, hour: 2, sequence: 2, read: [("staffing", 30)]),
+    dated("branch", day: 3, hour: 2, sequence: 3, read: [("staffing", 40)]),
+    dated("staffing", day: 1, hour: 1, sequence: 10),
+    dated("staffing", day: 2, hour: 1, sequence: 20, read: [("branch", 1)]),
+    dated("staffing", day: 3, hour: 1, sequence: 30, read: [("branch", 3)]),
+  ]
+  with_tool(received.flat_map(export => export.files()), () => {
+    write_file("in/staffing/0104-0100/rows.csv", "staffing up")
+    write_file("in/branch/0101-0200/extra.csv", "x\n")
+    expect run_command("preview in") == CommandResult {
+      stdout: """
+        Still arriving (no manifest yet):
+          staffing/0104-0100
+
+        Steps back:
+          branch/0103-0200 had read staffing up to 40, but staffing/0103-0100 ends at 30.
+          staffing/0103-0100 had read branch up to 3, but branch/0102-0200 ends at 2.
+          branch/0102-0200 had read staffing up to 30, but staffing/0102-0100 ends at 20.
+
+        Chosen set:
+          SYSTEM    EXPORT     SEQUENCE  EXPORTED AT
+          branch    0101-0200         1  2025-01-01 02:00 +0000
+          staffing  0102-0100        20  2025-01-02 01:00 +0000
+
+        """,
+      stderr: "standby: branch/0101-0200/extra.csv is left out, "
+        + "because its manifest doesn't list it\n",
+    }
   })
 }
 

@@ -104,6 +104,23 @@ test "a run that fails leaves the standby folder as it was" with scenarios {
   })
 }
 
+test "stage explains why there's no consistent set" with scenarios {
+  received = export_files("branch", 1, [("staffing", 11)]) + export_files("staffing", 10)
+  with_tool(received + empty_site(), () => {
+    expect run_command(stage_command) == CommandResult {
+      exit_code: 1,
+      stdout: """
+        Steps back:
+          branch/1 had read staffing up to 11, but staffing/10 ends at 10.
+
+        There is no older export from branch.
+
+        """,
+      stderr: "standby: the exports have no consistent set\n",
+    }
+  })
+}
+
 test "a damaged export is named by its path in the exports folder" with scenarios {
   with_tool(night_export().files("inbox") + empty_site(), () => {
     write_file("inbox/branch/0105-0200/rows.csv", "damaged\n")
