@@ -2,7 +2,8 @@
 import io
 import ./standby { set_name }
 
-pub type Condition = intact(oldest_export: Moment) | damaged(reason: LogLine)
+// `list` prints "damaged" for any set that isn't intact, even one that just can't be read.
+pub type Condition = intact(oldest_export: Moment) | not_intact(reason: LogLine)
 pub type Active = named(Text) | unknown(reason: LogLine)
 
 pub data Listing {
@@ -52,7 +53,7 @@ pub fn Active.name(self) -> Str? {
 }
 
 fn condition_of(site: io.Folder, name: Str) -> Condition {
-  set = standby.load_verified(site, name) catch e { return :damaged("{e}") }
+  set = standby.load_verified(site, name) catch e { return :not_intact("{e}") }
   :intact(set.map((_, export) => export.exported_at).min() else panic("a set is never empty"))
 }
 
@@ -65,7 +66,7 @@ pub fn Listing.problem(self) -> LogLine? {
 
   match @sets.get(name) {
     some(:intact(_)) => none
-    some(:damaged(_)) => "the active set, {name}, is damaged"
+    some(:not_intact(_)) => "the active set, {name}, is damaged"
     none => "the active set, {name}, is missing"
   }
 }

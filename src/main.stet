@@ -6,9 +6,9 @@ import zone { Zone }
 import ./inbox
 import ./listing
 import ./picker { ExportSet, Histories, Pick }
-import ./preview
 import ./pruning
 import ./standby { SetName, Stored }
+import ./wording
 
 // Only staging, activating and pruning write anything.
 claim never uses files except [
@@ -40,7 +40,7 @@ spec fn was_found_in(source: io.Folder, histories: Histories) -> Bool {
 }
 
 spec fn was_shown(picked: Pick) -> Bool {
-  any preview.describe(described, _, _) returned text {
+  any wording.preview(described, _, _) returned text {
     identical(described, picked) and io.write_stdout(text.bytes) returned _
   }
 }
@@ -159,7 +159,7 @@ data Choice { set: ExportSet, is_held_back: Bool }
 fn choose_and_preview(exports: io.Folder) -> Choice {
   received = inbox.scan(exports, Clock.now())
   picked = picker.pick(received.histories)
-  io.write_stdout(preview.describe(picked, received.arriving, local_zone()))
+  io.write_stdout(wording.preview(picked, received.arriving, local_zone()))
   :chosen(set) = picked.outcome else fail Refusal.no_consistent_set
   for omission in inbox.find_omissions(exports, set) {
     Log.line("standby: {omission.path} is left out, because {omission.kind.reason}")
@@ -229,9 +229,9 @@ fn list(standby_path: Path) {
   claim never uses files except [files.read]
 
   found = listing.survey(io.Folder.open_to_read(standby_path))
-  io.write_stdout(preview.list(found, local_zone()))
+  io.write_stdout(wording.list(found, local_zone()))
   for name, condition in found.sets {
-    if condition is :damaged(reason) { Log.line("standby: {name} is damaged: {reason}") }
+    if condition is :not_intact(reason) { Log.line("standby: {name} is damaged: {reason}") }
   }
 
   if found.problem() is some(reason) { fail NoIntactActiveSet { reason } }
@@ -286,7 +286,7 @@ fn verify_stored(standby_path: Path, name: SetName) {
 
 fn show(heading: Str, site: io.Folder, name: SetName) -> Stored {
   stored = standby.load(site, name)
-  io.write_stdout("{heading}\n{preview.tabulate(stored.set, local_zone())}")
+  io.write_stdout("{heading}\n{wording.tabulate(stored.set, local_zone())}")
   stored
 }
 

@@ -132,7 +132,7 @@ fn check_sets(site: io.Folder, keep: Keep, checks_above_active: Bool) -> Finding
     }
   }
 
-  active = verify_active(site)
+  active = intact_active_number(site)
   var kept: List<Size> = [active], flaws = Map<Size, Flaw>()
   numbers = standby.set_numbers(site)
   for at, number in reverse numbers {
@@ -160,7 +160,7 @@ fn check_sets(site: io.Folder, keep: Keep, checks_above_active: Bool) -> Finding
 }
 
 // Returns the active set's number.
-fn verify_active(site: io.Folder) -> Size {
+fn intact_active_number(site: io.Folder) -> Size {
   name = standby.active_name(site) else fail standby.NoActiveSet {}
   _ = standby.load_verified(site, name) catch e { fail Failure.active_not_intact(name, "{e}") }
   set_number(name) else panic("a set's name has a number")

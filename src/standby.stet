@@ -25,9 +25,9 @@ pub table Baseline | title: LogLine {
 
 pub type Action = stage | activate
 pub type Objection = setback(Baseline, Setback) | cannot_compare(Baseline, cause: LogLine)
-pub type Refusal { action: Action, objection: Objection }
+pub type NeedsAllowOlder { action: Action, objection: Objection }
 
-pub Refusal is Shown {
+pub NeedsAllowOlder is Shown {
   fn text(self) -> LogLine {
     reason: LogLine = match @objection {
       :setback(baseline, :loses_system(system)) =>
@@ -65,7 +65,7 @@ pub fn stage(standby: io.Folder, inbox: io.Folder, set: ExportSet, allow_older: 
 
   // The active set only changes to one that was found or made, and so verified, for these exports.
   // One that was found has a number, so the run that made it had synced it.
-  claim before activate(folder, name) {
+  claim before write_active(folder, name) {
     folder.name == standby.name
       and ((any latest_number(_) returned number { name == set_name(number) })
         or any next_number(_) returned number { name == set_name(number) })
@@ -82,11 +82,13 @@ pub fn stage(standby: io.Folder, inbox: io.Folder, set: ExportSet, allow_older: 
   }
 
   // Activating comes last, and the name that's reported is the one that was made active.
-  claim before add_set(_, _, _, _) { activate never called }
-  claim if succeeds { last activate(_, name) returned _ and name == result.name }
+  claim before add_set(_, _, _, _) { write_active never called }
+  claim if succeeds {
+    last write_active(_, name) returned _ and name == result.name
+  }
 
   // A set that's refused doesn't get a number either, or a later run might compare with it.
-  claim before activate(_, _) { allow_older or was_found_to_keep_up(standby, set) }
+  claim before write_active(_, _) { allow_older or was_found_to_keep_up(standby, set) }
   claim before add_set(_, _, _, _) { allow_older or was_found_to_keep_up(standby, set) }
 
   // Earlier sets are left alone: nothing but the draft is filled, renamed or removed.
@@ -94,7 +96,7 @@ pub fn stage(standby: io.Folder, inbox: io.Folder, set: ExportSet, allow_older: 
     folder.name == standby.name and removed == draft
   }
 
-  claim never uses files except [files.read, io.Folder.remove_tree, add_set, activate]
+  claim never uses files except [files.read, io.Folder.remove_tree, add_set, write_active]
 
   // Stored sets aren't judged by the clock, which may be wrong after a power cut.
   claim Clock.now never called
@@ -107,28 +109,28 @@ pub fn stage(standby: io.Folder, inbox: io.Folder, set: ExportSet, allow_older: 
   is_there = latest > 0 and is_intact_copy(standby, set_name(latest), set)
   name = set_name(if is_there { latest } else { next_number(standby) })
   if not is_there { add_set(standby, inbox, set, name) }
-  activate(standby, name)
+  write_active(standby, name)
   Staged { name, was_copied: not is_there }
 }
 
 // Makes a set that's already stored the active one. The caller has to hold the lock.
 pub fn activate_stored(standby: io.Folder, stored: Stored, allow_older: Bool) {
-  claim before activate(folder, name) {
+  claim before write_active(folder, name) {
     folder.name == standby.name
       and name == stored.name
       and was_verified(standby, name, stored.set)
       and (allow_older or was_found_to_keep_up(standby, stored.set))
   }
 
-  claim if succeeds { activate returned _ }
+  claim if succeeds { write_active returned _ }
 
   // So a refusal changes nothing.
-  claim never uses files except [files.read, activate]
+  claim never uses files except [files.read, write_active]
 
   // This comes first, so that --allow-older isn't suggested for a damaged set.
   verify(standby, stored.name, stored.set)
   if not allow_older { refuse_setback(standby, stored.set, :activate) }
-  activate(standby, stored.name)
+  write_active(standby, stored.name)
 }
 
 // Exports that were deleted, or a share that isn't mounted, can make the best set a worse one than
@@ -136,7 +138,7 @@ pub fn activate_stored(standby: io.Folder, stored: Stored, allow_older: Bool) {
 fn refuse_setback(standby: io.Folder, set: ExportSet, action: Action) {
   claim if succeeds { was_found_to_keep_up(standby, set) }
 
-  if find_objection(standby, set) is some(objection) { fail Refusal { action, objection } }
+  if find_objection(standby, set) is some(objection) { fail NeedsAllowOlder { action, objection } }
 }
 
 fn find_objection(standby: io.Folder, set: ExportSet) -> Objection? {
@@ -390,7 +392,7 @@ pub fn load(standby: io.Folder, name: Str) -> Stored {
   Stored { name, set: recovery_set.load(folder) }
 }
 
-fn activate(standby: io.Folder, name: Str) {
+fn write_active(standby: io.Folder, name: Str) {
   // All that it writes is this name, to ACTIVE, in one durable step, once the set's name is on
   // disk.
   claim before io.Folder.save(folder, path, contents, _, durable) {

@@ -5,7 +5,7 @@ import zone { Zone }
 import ./listing { Listing }
 import ./picker { ExportSet, Pick, StepBack }
 
-pub fn describe(picked: Pick, arriving: [Text], local: Zone) -> Text {
+pub fn preview(picked: Pick, arriving: [Text], local: Zone) -> Text {
   claim if picked.outcome is :chosen(set) { result.ends_with(tabulate(set, local)) }
 
   conclusion = match picked.outcome {
@@ -46,7 +46,7 @@ pub fn list(found: Listing, local: Zone) -> Text {
     mark = if found.active.name() == name { "*" } else { " " }
     verdict = match condition {
       :intact(oldest) => "intact   oldest export {format_time(oldest, local)}"
-      :damaged(_) => "damaged"
+      :not_intact(_) => "damaged"
     }
 
     lines += line("{mark} {name}  {verdict}")
