@@ -1,6 +1,7 @@
 // Checks every set in the standby folder, while other commands may be changing it.
 import io
-import ./standby { set_name }
+import ./naming { set_name }
+import ./standby
 
 // `list` prints "damaged" for any set that isn't intact, even one that just can't be read.
 pub type Condition = intact(oldest_export: Moment) | not_intact(reason: LogLine)
@@ -21,7 +22,7 @@ pub fn survey(site: io.Folder) -> Listing {
     invariant were_intact_ones_verified(site, checked)
 
     active = find_active(site)
-    numbers = standby.set_numbers(site)
+    numbers = naming.set_numbers(site)
     var sets = Map<Text, Condition>()
     for number in reverse numbers {
       invariant were_intact_ones_verified(site, checked) and were_intact_ones_verified(site, sets)
@@ -31,7 +32,7 @@ pub fn survey(site: io.Folder) -> Listing {
       sets[name] = checked[name]
     }
 
-    if find_active(site).name() == active.name() and standby.set_numbers(site) == numbers {
+    if find_active(site).name() == active.name() and naming.set_numbers(site) == numbers {
       return Listing { active, sets }
     }
   }

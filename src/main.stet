@@ -5,9 +5,10 @@ import system
 import zone { Zone }
 import ./inbox
 import ./listing
+import ./naming { SetName, set_name }
 import ./picker { ExportSet, Histories, Pick }
 import ./pruning
-import ./standby { SetName, Stored }
+import ./standby { Stored }
 import ./wording
 
 // Only staging, activating and pruning write anything.
@@ -334,7 +335,7 @@ fn prune(standby_path: Path, options: PruneOptions) {
 
   // The highest number is still on record once its set is gone.
   claim before pruning.remove(site, number) {
-    (any standby.latest_number(folder) returned highest {
+    (any naming.highest_set_number(folder) returned highest {
       folder.name == site.name and number < highest
     })
       or any pruning.mark_as_used(folder, marked) returned _ {
@@ -362,17 +363,15 @@ fn prune(standby_path: Path, options: PruneOptions) {
   pruning.Plan { unneeded, flaws } = pruning.find_unneeded(site, options.keep, options.damaged)
   if options.damaged { report_flaws(flaws) }
   if options.dry_run {
-    for number in unneeded {
-      io.write_stdout("{standby.set_name(number)} would be removed.\n")
-    }
+    for number in unneeded { io.write_stdout("{set_name(number)} would be removed.\n") }
   } else {
     standby.sync_active(site)  // Or a power cut could make it name a set that has been removed.
     pruning.free_leftovers(site)
-    highest = standby.latest_number(site)
+    highest = naming.highest_set_number(site)
     for number in unneeded {
       if number >= highest { pruning.mark_as_used(site, number) }
       pruning.remove(site, number)
-      io.write_stdout("{standby.set_name(number)} was removed.\n")
+      io.write_stdout("{set_name(number)} was removed.\n")
     }
   }
 
@@ -384,7 +383,7 @@ fn prune(standby_path: Path, options: PruneOptions) {
 
 fn report_flaws(flaws: Map<Size, pruning.Flaw>) {
   for number in flaws.keys().sorted() {
-    name = standby.set_name(number)
+    name = set_name(number)
     match flaws[number] {
       :damaged(reason) => Log.line("standby: {name} is damaged: {reason}")
       :unreadable(cause) =>

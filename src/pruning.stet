@@ -1,10 +1,8 @@
 // Decides which sets can go, and removes them. The caller has to hold the standby folder's lock.
 import io
+import ./naming { removal_name, set_name, set_number }
 import ./recovery_set
-import ./standby { set_name, set_number }
-
-// A set has this before its name while it's being removed.
-const removal_prefix = ".removing-"
+import ./standby
 
 pub type Keep = Int where it >= 1
 
@@ -52,7 +50,7 @@ pub fn find_unneeded(site: io.Folder, keep: Keep, with_damaged: Bool) -> Plan {
 
   Findings { kept, flaws } = check_sets(site, keep, with_damaged)
   cutoff = if kept.size == keep { kept[keep - 1] } else { 0 }
-  unneeded = standby.set_numbers(site)
+  unneeded = naming.set_numbers(site)
     .filter(number => number < cutoff or (with_damaged and flaws.get(number) is some(:damaged(_))))
   prove every number in unneeded {
     number < cutoff or (with_damaged and flaws.get(number) is some(:damaged(_)))
@@ -134,7 +132,7 @@ fn check_sets(site: io.Folder, keep: Keep, checks_above_active: Bool) -> Finding
 
   active = intact_active_number(site)
   var kept: List<Size> = [active], flaws = Map<Size, Flaw>()
-  numbers = standby.set_numbers(site)
+  numbers = naming.set_numbers(site)
   for at, number in reverse numbers {
     invariant kept.size <= keep and count_as_kept(site, kept) and kept[0] == active
     invariant every standby.load_verified(_, name) returned _ {
@@ -189,12 +187,12 @@ fn find_flaw(site: io.Folder, number: Size) -> Flaw? {
 pub fn mark_as_used(site: io.Folder, number: Size) {
   claim if succeeds { was_marked(site, number) }
   claim before io.Folder.create_new(folder, path, _, _, _) {
-    folder.name == site.name and path == standby.used_mark(number)
+    folder.name == site.name and path == naming.used_mark(number)
   }
 
   claim never uses files except [files.read, io.Folder.create_new, io.File.close, io.Folder.sync]
 
-  mark = standby.used_mark(number)
+  mark = naming.used_mark(number)
   {
     // A run that was interrupted may have made the mark, but not synced it.
     if not site.exists(mark) { site.create_new(mark, replacing: none).close() }
@@ -206,7 +204,7 @@ pub fn mark_as_used(site: io.Folder, number: Size) {
 
 // The mark was made or found, and the folder was synced.
 spec fn was_marked(site: io.Folder, number: Size) -> Bool {
-  mark = standby.used_mark(number)
+  mark = naming.used_mark(number)
   standby.was_path_synced(site, "")
     and ((any io.Folder.create_new(folder, path, _, _, _) returned _ {
       folder.name == site.name and path == mark
@@ -256,9 +254,7 @@ pub fn free_leftovers(site: io.Folder) {
   claim never uses files except [files.read, io.Folder.sync, io.Folder.remove_tree]
 
   for name in site.list_names() {
-    if name.strip_prefix(removal_prefix) is some(rest) and set_number(rest) is some(number) {
-      free(site, number)
-    }
+    if naming.removal_number(name) is some(number) { free(site, number) }
   }
 }
 
@@ -270,5 +266,3 @@ fn free(site: io.Folder, number: Size) {
     fail Failure.not_removed(number, e)
   }
 }
-
-fn removal_name(number: Size) -> Text { "{removal_prefix}{set_name(number)}" }

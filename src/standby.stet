@@ -1,18 +1,10 @@
 // The standby folder. It has numbered recovery sets, which never change once they have their
 // number, until they're pruned, and a file that names the active one.
 import io
+import ./naming { SetName, draft, set_name }
 import ./picker { ExportSet, is_consistent }
 import ./recovery_set
 import ./setback { Setback, keeps_up }
-
-const active_file = "ACTIVE"
-const draft = ".unfinished-set"
-const set_prefix = "set-"
-
-// An empty file with this before a set's name shows that the number is taken, once the set is gone.
-const used_prefix = ".used-"
-
-pub type SetName = Text where set_number(it) is not none, "must be a set's name, such as set-000004"
 
 pub data Stored { name: Text, set: ExportSet }
 pub data Staged { name: Text, was_copied: Bool }
@@ -41,12 +33,6 @@ pub NeedsAllowOlder is Shown {
   }
 }
 
-pub type OutOfNumbers { latest: Size }
-
-pub OutOfNumbers is Shown {
-  fn text(self) -> LogLine { "no set can be numbered after {set_name(@latest)}" }
-}
-
 pub data NoActiveSet {}
 
 pub NoActiveSet is Shown {
@@ -67,8 +53,8 @@ pub fn stage(standby: io.Folder, inbox: io.Folder, set: ExportSet, allow_older: 
   // One that was found has a number, so the run that made it had synced it.
   claim before write_active(folder, name) {
     folder.name == standby.name
-      and ((any latest_number(_) returned number { name == set_name(number) })
-        or any next_number(_) returned number { name == set_name(number) })
+      and ((any naming.highest_set_number(_) returned number { name == set_name(number) })
+        or any naming.next_unused_number(_) returned number { name == set_name(number) })
       and (was_verified(standby, name, set) or any add_set(target, _, added, given) returned _ {
         target.name == standby.name and identical(added, set) and given == name
       })
@@ -76,7 +62,7 @@ pub fn stage(standby: io.Folder, inbox: io.Folder, set: ExportSet, allow_older: 
 
   // A new set never takes a number that's in use, or marked as used.
   claim before add_set(_, _, _, name) {
-    any next_number(folder) returned number {
+    any naming.next_unused_number(folder) returned number {
       folder.name == standby.name and name == set_name(number)
     }
   }
@@ -105,9 +91,9 @@ pub fn stage(standby: io.Folder, inbox: io.Folder, set: ExportSet, allow_older: 
   standby.remove_tree(draft)  // A run that was killed leaves one.
 
   // The latest set may be from a run that stopped just short of activating it.
-  latest = latest_number(standby)
+  latest = naming.highest_set_number(standby)
   is_there = latest > 0 and is_intact_copy(standby, set_name(latest), set)
-  name = set_name(if is_there { latest } else { next_number(standby) })
+  name = set_name(if is_there { latest } else { naming.next_unused_number(standby) })
   if not is_there { add_set(standby, inbox, set, name) }
   write_active(standby, name)
   Staged { name, was_copied: not is_there }
@@ -167,64 +153,6 @@ spec fn was_found_to_keep_up(standby: io.Folder, set: ExportSet) -> Bool {
         }
       }
   }
-}
-
-// Only a Size can be read back by set_number.
-pub fn set_name(number: Size) -> Text { "{set_prefix}{number.zero_pad(6)}" }
-
-pub fn set_number(name: Str) -> Size? {
-  digits = try name.strip_prefix(set_prefix)
-  number = try Size.of(try digits.to_int())
-  if set_name(number) == name { number } else { none }
-}
-
-pub fn used_mark(number: Size) -> Text { "{used_prefix}{set_name(number)}" }
-
-// Returns the number after all that have been used, even by sets that are gone.
-fn next_number(standby: io.Folder) -> Size {
-  claim if succeeds {
-    any io.Folder.list_names(folder, path) returned names {
-      folder.name == standby.name
-        and path == ""
-        and every name in names { (set_number(name.trim_prefix(used_prefix)) else 0) < result }
-    }
-  }
-
-  used = standby.list_names().filter_map(name => set_number(name.trim_prefix(used_prefix)))
-  latest = used.max() else 0
-
-  // Only a folder that someone else named could use up the numbers.
-  Size.of(latest + 1) else fail OutOfNumbers { latest }
-}
-
-// Returns the numbers of all that has a set's name, lowest first.
-pub fn set_numbers(standby: io.Folder) -> List<Size> {
-  claim if succeeds {
-    every later in 0..result.size {
-      every earlier in 0..later { result[earlier] < result[later] }
-    }
-  }
-
-  claim if succeeds {
-    every number in result { set_number(set_name(number)) == number }
-  }
-
-  var numbers = standby.list_names().filter_map(name => set_number(name)).sorted()
-  numbers.dedup()  // A listing isn't promised to have each name just once.
-  numbers
-}
-
-// Returns 0 if there are no sets.
-pub fn latest_number(standby: io.Folder) -> Size {
-  claim if succeeds {
-    any io.Folder.list_names(folder, path) returned names {
-      folder.name == standby.name
-        and path == ""
-        and every name in names { (set_number(name) else 0) <= result }
-    }
-  }
-
-  set_numbers(standby).max() else 0
 }
 
 fn is_intact_copy(standby: io.Folder, name: Str, set: ExportSet) -> Bool {
@@ -335,13 +263,13 @@ pub fn load_verified(standby: io.Folder, name: Str) -> ExportSet {
 pub fn load_active(standby: io.Folder) -> Stored? {
   // No other failure to read ACTIVE is taken to mean that there's no active set.
   claim if succeeds and result is none {
-    io.Folder.read_text(_, active_file, _) failed io.Error { reason: :missing, .. }
+    io.Folder.read_text(_, naming.active_file, _) failed io.Error { reason: :missing, .. }
   }
 
   // The active set is the one that ACTIVE names, which needn't be the latest.
   claim if succeeds and result is some(stored) {
     was_loaded(standby, stored) and any io.Folder.read_text(folder, path, _) returned contents {
-      folder.name == standby.name and path == active_file and contents.trim() == stored.name
+      folder.name == standby.name and path == naming.active_file and contents.trim() == stored.name
     }
   }
 
@@ -352,17 +280,21 @@ pub fn load_active(standby: io.Folder) -> Stored? {
 pub fn active_name(standby: io.Folder) -> SetName? {
   claim if succeeds and result is some(name) {
     any io.Folder.read_text(folder, path, _) returned contents {
-      folder.name == standby.name and path == active_file and contents.trim() == name
+      folder.name == standby.name and path == naming.active_file and contents.trim() == name
     }
   }
 
-  text = standby.read_text(active_file) catch io.Error { reason: :missing, .. } { return none }
-  SetName.of(text.trim()) else fail recovery_set.Damage.malformed(standby.name_of(active_file))
+  text = standby.read_text(naming.active_file) catch io.Error { reason: :missing, .. } {
+    return none
+  }
+
+  SetName.of(text.trim())
+    else fail recovery_set.Damage.malformed(standby.name_of(naming.active_file))
 }
 
 fn load_latest(standby: io.Folder) -> Stored? {
   claim if succeeds {
-    any latest_number(folder) returned number {
+    any naming.highest_set_number(folder) returned number {
       folder.name == standby.name
         and if result is some(stored) { stored.name == set_name(number) } else { number == 0 }
     }
@@ -370,7 +302,7 @@ fn load_latest(standby: io.Folder) -> Stored? {
 
   claim if succeeds and result is some(stored) { was_loaded(standby, stored) }
 
-  number = latest_number(standby)
+  number = naming.highest_set_number(standby)
   if number == 0 { none } else { load(standby, set_name(number)) }
 }
 
@@ -397,7 +329,7 @@ fn write_active(standby: io.Folder, name: Str) {
   // disk.
   claim before io.Folder.save(folder, path, contents, _, durable) {
     folder.name == standby.name
-      and path == active_file
+      and path == naming.active_file
       and contents == "{name}\n".bytes
       and durable
       and any io.Folder.sync(synced, below) returned _ {
@@ -409,18 +341,18 @@ fn write_active(standby: io.Folder, name: Str) {
   claim never uses files except [io.Folder.sync, io.Folder.save]
 
   standby.sync()  // The run that named this set may have been killed before the name was on disk.
-  standby.save(active_file, "{name}\n")
+  standby.save(naming.active_file, "{name}\n")
 }
 
 // Whoever last wrote ACTIVE may have stopped before it was on disk.
 pub fn sync_active(standby: io.Folder) {
   claim if succeeds {
-    was_path_synced(standby, active_file) and was_path_synced(standby, "")
+    was_path_synced(standby, naming.active_file) and was_path_synced(standby, "")
   }
 
   claim never uses files except [io.Folder.sync]
 
-  standby.sync(active_file)
+  standby.sync(naming.active_file)
   standby.sync()
 }
 
