@@ -1,5 +1,6 @@
 // Checks every set in the standby folder, while other commands may be changing it.
 import io
+import ./active_file
 import ./naming { set_name }
 import ./standby
 
@@ -45,8 +46,8 @@ spec fn were_intact_ones_verified(site: io.Folder, sets: Map<Text, Condition>) -
 }
 
 fn find_active(site: io.Folder) -> Active {
-  name = standby.active_name(site) catch e { return :unknown("{e}") }
-  if name is some(found) { :named(found) } else { :unknown("{standby.NoActiveSet {}}") }
+  name = active_file.read(site) catch e { return :unknown("{e}") }
+  if name is some(found) { :named(found) } else { :unknown("{active_file.NoActiveSet {}}") }
 }
 
 pub fn Active.name(self) -> Str? {

@@ -3,6 +3,7 @@ import cli
 import io
 import system
 import zone { Zone }
+import ./active_file
 import ./inbox
 import ./listing
 import ./naming { SetName, set_name }
@@ -18,7 +19,7 @@ claim never uses files except [
   io.Folder.lock,
   standby.stage,
   standby.activate_stored,
-  standby.sync_active,
+  active_file.sync,
   pruning.free_leftovers,
   pruning.mark_as_used,
   pruning.remove,
@@ -242,7 +243,7 @@ fn list(standby_path: Path) {
 fn verify_active(standby_path: Path) {
   // It only succeeds if the active set was verified, against its own manifests.
   claim if succeeds {
-    last standby.active_name(site) returned active
+    last active_file.read(site) returned active
       and active is some(name)
       and standby.was_found_intact(site, name)
   }
@@ -253,9 +254,9 @@ fn verify_active(standby_path: Path) {
 
   site = io.Folder.open_to_read(standby_path)
   loop {
-    name = standby.active_name(site) else fail standby.NoActiveSet {}
+    name = active_file.read(site) else fail active_file.NoActiveSet {}
     standby.verify(site, name, show("Active set:", site, name).set) catch e {
-      if not standby.is_gone(site, name) or standby.active_name(site) == name { fail e }
+      if not standby.is_gone(site, name) or active_file.read(site) == name { fail e }
       Log.line("standby: {name} is gone, so checking the set that's active now")
       continue
     }
@@ -318,7 +319,7 @@ fn prune(standby_path: Path, options: PruneOptions) {
     not options.dry_run
       and was_locked(site, standby_path)
       and pruning.can_go(site, number, options.keep, options.damaged)
-      and any standby.sync_active(synced) returned _ { synced.name == site.name }
+      and any active_file.sync(synced) returned _ { synced.name == site.name }
   }
 
   // However sets are counted, the site is never left without an intact active set.
@@ -365,7 +366,7 @@ fn prune(standby_path: Path, options: PruneOptions) {
   if options.dry_run {
     for number in unneeded { io.write_stdout("{set_name(number)} would be removed.\n") }
   } else {
-    standby.sync_active(site)  // Or a power cut could make it name a set that has been removed.
+    active_file.sync(site)  // Or a power cut could make it name a set that has been removed.
     pruning.free_leftovers(site)
     highest = naming.highest_set_number(site)
     for number in unneeded {

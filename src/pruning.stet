@@ -1,5 +1,6 @@
 // Decides which sets can go, and removes them. The caller has to hold the standby folder's lock.
 import io
+import ./active_file
 import ./naming { removal_name, set_name, set_number }
 import ./recovery_set
 import ./standby
@@ -106,10 +107,9 @@ spec fn count_as_kept(site: io.Folder, numbers: [Size]) -> Bool {
 }
 
 pub spec fn was_active_and_intact(site: io.Folder, number: Size) -> Bool {
-  standby.was_found_intact(site, set_name(number))
-    and any standby.active_name(folder) returned name {
-      folder.name == site.name and name == set_name(number)
-    }
+  standby.was_found_intact(site, set_name(number)) and any active_file.read(folder) returned name {
+    folder.name == site.name and name == set_name(number)
+  }
 }
 
 // No set is checked twice, so a disk that's failing can't make one count as both kept and damaged.
@@ -159,7 +159,7 @@ fn check_sets(site: io.Folder, keep: Keep, checks_above_active: Bool) -> Finding
 
 // Returns the active set's number.
 fn intact_active_number(site: io.Folder) -> Size {
-  name = standby.active_name(site) else fail standby.NoActiveSet {}
+  name = active_file.read(site) else fail active_file.NoActiveSet {}
   _ = standby.load_verified(site, name) catch e { fail Failure.active_not_intact(name, "{e}") }
   set_number(name) else panic("a set's name has a number")
 }

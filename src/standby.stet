@@ -1,7 +1,8 @@
 // The standby folder. It has numbered recovery sets, which never change once they have their
 // number, until they're pruned, and a file that names the active one.
 import io
-import ./naming { SetName, draft, set_name }
+import ./active_file
+import ./naming { draft, set_name }
 import ./picker { ExportSet, is_consistent }
 import ./recovery_set
 import ./setback { Setback, keeps_up }
@@ -33,12 +34,6 @@ pub NeedsAllowOlder is Shown {
   }
 }
 
-pub data NoActiveSet {}
-
-pub NoActiveSet is Shown {
-  fn text(self) -> LogLine { "the standby folder has no active set" }
-}
-
 pub data NoSuchSet { name: Text }
 
 pub NoSuchSet is Shown {
@@ -46,95 +41,95 @@ pub NoSuchSet is Shown {
 }
 
 // Makes these exports the active set. The caller has to hold the standby folder's lock.
-pub fn stage(standby: io.Folder, inbox: io.Folder, set: ExportSet, allow_older: Bool) -> Staged {
+pub fn stage(site: io.Folder, inbox: io.Folder, set: ExportSet, allow_older: Bool) -> Staged {
   proved require is_consistent(set)
 
   // The active set only changes to one that was found or made, and so verified, for these exports.
   // One that was found has a number, so the run that made it had synced it.
-  claim before write_active(folder, name) {
-    folder.name == standby.name
+  claim before active_file.write(folder, name) {
+    folder.name == site.name
       and ((any naming.highest_set_number(_) returned number { name == set_name(number) })
         or any naming.next_unused_number(_) returned number { name == set_name(number) })
-      and (was_verified(standby, name, set) or any add_set(target, _, added, given) returned _ {
-        target.name == standby.name and identical(added, set) and given == name
+      and (was_verified(site, name, set) or any add_set(target, _, added, given) returned _ {
+        target.name == site.name and identical(added, set) and given == name
       })
   }
 
   // A new set never takes a number that's in use, or marked as used.
   claim before add_set(_, _, _, name) {
     any naming.next_unused_number(folder) returned number {
-      folder.name == standby.name and name == set_name(number)
+      folder.name == site.name and name == set_name(number)
     }
   }
 
   // Activating comes last, and the name that's reported is the one that was made active.
-  claim before add_set(_, _, _, _) { write_active never called }
+  claim before add_set(_, _, _, _) { active_file.write never called }
   claim if succeeds {
-    last write_active(_, name) returned _ and name == result.name
+    last active_file.write(_, name) returned _ and name == result.name
   }
 
   // A set that's refused doesn't get a number either, or a later run might compare with it.
-  claim before write_active(_, _) { allow_older or was_found_to_keep_up(standby, set) }
-  claim before add_set(_, _, _, _) { allow_older or was_found_to_keep_up(standby, set) }
+  claim before active_file.write(_, _) { allow_older or was_found_to_keep_up(site, set) }
+  claim before add_set(_, _, _, _) { allow_older or was_found_to_keep_up(site, set) }
 
   // Earlier sets are left alone: nothing but the draft is filled, renamed or removed.
   claim before io.Folder.remove_tree(folder, removed, _) {
-    folder.name == standby.name and removed == draft
+    folder.name == site.name and removed == draft
   }
 
-  claim never uses files except [files.read, io.Folder.remove_tree, add_set, write_active]
+  claim never uses files except [files.read, io.Folder.remove_tree, add_set, active_file.write]
 
   // Stored sets aren't judged by the clock, which may be wrong after a power cut.
   claim Clock.now never called
 
-  if not allow_older { refuse_setback(standby, set, :stage) }
-  standby.remove_tree(draft)  // A run that was killed leaves one.
+  if not allow_older { refuse_setback(site, set, :stage) }
+  site.remove_tree(draft)  // A run that was killed leaves one.
 
   // The latest set may be from a run that stopped just short of activating it.
-  latest = naming.highest_set_number(standby)
-  is_there = latest > 0 and is_intact_copy(standby, set_name(latest), set)
-  name = set_name(if is_there { latest } else { naming.next_unused_number(standby) })
-  if not is_there { add_set(standby, inbox, set, name) }
-  write_active(standby, name)
+  latest = naming.highest_set_number(site)
+  is_there = latest > 0 and is_intact_copy(site, set_name(latest), set)
+  name = set_name(if is_there { latest } else { naming.next_unused_number(site) })
+  if not is_there { add_set(site, inbox, set, name) }
+  active_file.write(site, name)
   Staged { name, was_copied: not is_there }
 }
 
 // Makes a set that's already stored the active one. The caller has to hold the lock.
-pub fn activate_stored(standby: io.Folder, stored: Stored, allow_older: Bool) {
-  claim before write_active(folder, name) {
-    folder.name == standby.name
+pub fn activate_stored(site: io.Folder, stored: Stored, allow_older: Bool) {
+  claim before active_file.write(folder, name) {
+    folder.name == site.name
       and name == stored.name
-      and was_verified(standby, name, stored.set)
-      and (allow_older or was_found_to_keep_up(standby, stored.set))
+      and was_verified(site, name, stored.set)
+      and (allow_older or was_found_to_keep_up(site, stored.set))
   }
 
-  claim if succeeds { write_active returned _ }
+  claim if succeeds { active_file.write returned _ }
 
   // So a refusal changes nothing.
-  claim never uses files except [files.read, write_active]
+  claim never uses files except [files.read, active_file.write]
 
   // This comes first, so that --allow-older isn't suggested for a damaged set.
-  verify(standby, stored.name, stored.set)
-  if not allow_older { refuse_setback(standby, stored.set, :activate) }
-  write_active(standby, stored.name)
+  verify(site, stored.name, stored.set)
+  if not allow_older { refuse_setback(site, stored.set, :activate) }
+  active_file.write(site, stored.name)
 }
 
 // Exports that were deleted, or a share that isn't mounted, can make the best set a worse one than
 // the standby site already has.
-fn refuse_setback(standby: io.Folder, set: ExportSet, action: Action) {
-  claim if succeeds { was_found_to_keep_up(standby, set) }
+fn refuse_setback(site: io.Folder, set: ExportSet, action: Action) {
+  claim if succeeds { was_found_to_keep_up(site, set) }
 
-  if find_objection(standby, set) is some(objection) { fail NeedsAllowOlder { action, objection } }
+  if find_objection(site, set) is some(objection) { fail NeedsAllowOlder { action, objection } }
 }
 
-fn find_objection(standby: io.Folder, set: ExportSet) -> Objection? {
-  active = load_active(standby) catch e { return :cannot_compare(:active, "{e}") }
+fn find_objection(site: io.Folder, set: ExportSet) -> Objection? {
+  active = load_active(site) catch e { return :cannot_compare(:active, "{e}") }
 
   // ACTIVE may have been lost, or the first run may have stopped just short of writing it.
   (baseline, held) = if active is some(stored) {
     (Baseline.active, stored)
   } else {
-    latest = load_latest(standby) catch e { return :cannot_compare(:latest, "{e}") }
+    latest = load_latest(site) catch e { return :cannot_compare(:latest, "{e}") }
     (Baseline.latest, try latest)
   }
 
@@ -142,23 +137,23 @@ fn find_objection(standby: io.Folder, set: ExportSet) -> Objection? {
 }
 
 // The set keeps up with the active one, or else with the latest, or there's no set at all.
-spec fn was_found_to_keep_up(standby: io.Folder, set: ExportSet) -> Bool {
+spec fn was_found_to_keep_up(site: io.Folder, set: ExportSet) -> Bool {
   any load_active(folder) returned active {
-    folder.name == standby.name
+    folder.name == site.name
       and if active is some(held) {
         keeps_up(set, held.set)
       } else {
         any load_latest(searched) returned latest {
-          searched.name == standby.name and if latest is some(held) { keeps_up(set, held.set) }
+          searched.name == site.name and if latest is some(held) { keeps_up(set, held.set) }
         }
       }
   }
 }
 
-fn is_intact_copy(standby: io.Folder, name: Str, set: ExportSet) -> Bool {
-  claim if result { was_verified(standby, name, set) }
+fn is_intact_copy(site: io.Folder, name: Str, set: ExportSet) -> Bool {
+  claim if result { was_verified(site, name, set) }
 
-  verify(standby, name, set) catch e {
+  verify(site, name, set) catch e {
     if e is not recovery_set.Damage(:other_exports(_)) {
       Log.line("standby: not reusing {name}: {e}")
     }
@@ -169,17 +164,17 @@ fn is_intact_copy(standby: io.Folder, name: Str, set: ExportSet) -> Bool {
   true
 }
 
-fn add_set(standby: io.Folder, inbox: io.Folder, set: ExportSet, name: Str) {
+fn add_set(site: io.Folder, inbox: io.Folder, set: ExportSet, name: Str) {
   // The draft gets its number only after it has been copied and synced, and then verified.
   claim before verify(_, _, _) { recovery_set.copy_into(_, _, set) returned _ }
   claim before io.Folder.rename_new(folder, from, to, durable, into) {
-    folder.name == standby.name
+    folder.name == site.name
       and from == draft
       and to == name
       and durable
       and into is none
-      and was_synced(standby, draft)
-      and was_verified(standby, draft, set)
+      and was_synced(site, draft)
+      and was_verified(site, draft, set)
       and io.Folder.remove_tree never called
   }
 
@@ -187,11 +182,11 @@ fn add_set(standby: io.Folder, inbox: io.Folder, set: ExportSet, name: Str) {
 
   claim before io.Folder.remove_tree(_, removed, _) { removed == draft }
   claim before io.Folder.make_folders(folder, made, _, _) {
-    (folder.name == standby.name and made == draft) or is_subfolder(folder, standby, draft)
+    (folder.name == site.name and made == draft) or is_subfolder(folder, site, draft)
   }
 
   claim recovery_set.copy_into.calls.size <= 1
-  claim before recovery_set.copy_into(target, _, _) { is_subfolder(target, standby, draft) }
+  claim before recovery_set.copy_into(target, _, _) { is_subfolder(target, site, draft) }
 
   claim never uses files except [
     files.read,
@@ -202,23 +197,21 @@ fn add_set(standby: io.Folder, inbox: io.Folder, set: ExportSet, name: Str) {
   ]
 
   {
-    standby.make_folders(draft, durable: false)
-    recovery_set.copy_into(standby.subfolder(draft), inbox, set)
-    verify(standby, draft, set)
+    site.make_folders(draft, durable: false)
+    recovery_set.copy_into(site.subfolder(draft), inbox, set)
+    verify(site, draft, set)
   } catch e {
-    discard_draft(standby)
+    discard_draft(site)
     if e is recovery_set.BadCopy(bad) { fail bad.find_cause(inbox) }
     fail e
   }
 
-  standby.rename_new(draft, name)
+  site.rename_new(draft, name)
 }
 
 // Frees the space after a failure. That failure is the one to report, so this only logs its own.
-fn discard_draft(standby: io.Folder) {
-  standby.remove_tree(draft) catch e {
-    Log.line("standby: the unfinished copy is still there: {e}")
-  }
+fn discard_draft(site: io.Folder) {
+  site.remove_tree(draft) catch e { Log.line("standby: the unfinished copy is still there: {e}") }
 }
 
 spec fn is_subfolder(folder: io.Folder, parent: io.Folder, name: Str) -> Bool {
@@ -227,40 +220,40 @@ spec fn is_subfolder(folder: io.Folder, parent: io.Folder, name: Str) -> Bool {
   }
 }
 
-spec fn was_synced(standby: io.Folder, name: Str) -> Bool {
+spec fn was_synced(site: io.Folder, name: Str) -> Bool {
   any io.Folder.sync_tree(folder, path) returned _ {
-    path == "" and is_subfolder(folder, standby, name)
+    path == "" and is_subfolder(folder, site, name)
   }
 }
 
-spec fn was_verified(standby: io.Folder, name: Str, set: ExportSet) -> Bool {
+spec fn was_verified(site: io.Folder, name: Str, set: ExportSet) -> Bool {
   any recovery_set.verify(folder, expected) returned _ {
-    identical(expected, set) and is_subfolder(folder, standby, name)
+    identical(expected, set) and is_subfolder(folder, site, name)
   }
 }
 
-pub fn verify(standby: io.Folder, name: Str, set: ExportSet) {
-  claim if succeeds { was_verified(standby, name, set) }
-  claim before recovery_set.verify(checked, _) { is_subfolder(checked, standby, name) }
+pub fn verify(site: io.Folder, name: Str, set: ExportSet) {
+  claim if succeeds { was_verified(site, name, set) }
+  claim before recovery_set.verify(checked, _) { is_subfolder(checked, site, name) }
 
-  recovery_set.verify(standby.subfolder(name), set)
+  recovery_set.verify(site.subfolder(name), set)
 }
 
 // A name that can't be looked up may still be there, and reading its set then says what's wrong.
-pub fn is_gone(standby: io.Folder, name: Str) -> Bool {
-  not (standby.exists(name) catch _ { true })
+pub fn is_gone(site: io.Folder, name: Str) -> Bool {
+  not (site.exists(name) catch _ { true })
 }
 
 // Fails unless the set is intact.
-pub fn load_verified(standby: io.Folder, name: Str) -> ExportSet {
-  claim if succeeds { was_found_intact(standby, name) }
+pub fn load_verified(site: io.Folder, name: Str) -> ExportSet {
+  claim if succeeds { was_found_intact(site, name) }
 
-  stored = load(standby, name)
-  verify(standby, name, stored.set)
+  stored = load(site, name)
+  verify(site, name, stored.set)
   stored.set
 }
 
-pub fn load_active(standby: io.Folder) -> Stored? {
+pub fn load_active(site: io.Folder) -> Stored? {
   // No other failure to read ACTIVE is taken to mean that there's no active set.
   claim if succeeds and result is none {
     io.Folder.read_text(_, naming.active_file, _) failed io.Error { reason: :missing, .. }
@@ -268,94 +261,46 @@ pub fn load_active(standby: io.Folder) -> Stored? {
 
   // The active set is the one that ACTIVE names, which needn't be the latest.
   claim if succeeds and result is some(stored) {
-    was_loaded(standby, stored) and any io.Folder.read_text(folder, path, _) returned contents {
-      folder.name == standby.name and path == naming.active_file and contents.trim() == stored.name
+    was_loaded(site, stored) and any io.Folder.read_text(folder, path, _) returned contents {
+      folder.name == site.name and path == naming.active_file and contents.trim() == stored.name
     }
   }
 
-  load(standby, try active_name(standby))
+  load(site, try active_file.read(site))
 }
 
-// Returns none if ACTIVE is missing.
-pub fn active_name(standby: io.Folder) -> SetName? {
-  claim if succeeds and result is some(name) {
-    any io.Folder.read_text(folder, path, _) returned contents {
-      folder.name == standby.name and path == naming.active_file and contents.trim() == name
-    }
-  }
-
-  text = standby.read_text(naming.active_file) catch io.Error { reason: :missing, .. } {
-    return none
-  }
-
-  SetName.of(text.trim())
-    else fail recovery_set.Damage.malformed(standby.name_of(naming.active_file))
-}
-
-fn load_latest(standby: io.Folder) -> Stored? {
+fn load_latest(site: io.Folder) -> Stored? {
   claim if succeeds {
     any naming.highest_set_number(folder) returned number {
-      folder.name == standby.name
+      folder.name == site.name
         and if result is some(stored) { stored.name == set_name(number) } else { number == 0 }
     }
   }
 
-  claim if succeeds and result is some(stored) { was_loaded(standby, stored) }
+  claim if succeeds and result is some(stored) { was_loaded(site, stored) }
 
-  number = naming.highest_set_number(standby)
-  if number == 0 { none } else { load(standby, set_name(number)) }
+  number = naming.highest_set_number(site)
+  if number == 0 { none } else { load(site, set_name(number)) }
 }
 
-pub spec fn was_loaded(standby: io.Folder, stored: Stored) -> Bool {
+pub spec fn was_loaded(site: io.Folder, stored: Stored) -> Bool {
   any recovery_set.load(folder) returned set {
-    identical(set, stored.set) and is_subfolder(folder, standby, stored.name)
+    identical(set, stored.set) and is_subfolder(folder, site, stored.name)
   }
 }
 
 // The set of this name was verified against its own manifests.
-pub spec fn was_found_intact(standby: io.Folder, name: Str) -> Bool {
+pub spec fn was_found_intact(site: io.Folder, name: Str) -> Bool {
   any recovery_set.load(folder) returned set {
-    is_subfolder(folder, standby, name) and was_verified(standby, name, set)
+    is_subfolder(folder, site, name) and was_verified(site, name, set)
   }
 }
 
-pub fn load(standby: io.Folder, name: Str) -> Stored {
-  folder = standby.subfolder(name) catch e { recovery_set.fail_reading(standby, name, :folder, e) }
+pub fn load(site: io.Folder, name: Str) -> Stored {
+  folder = site.subfolder(name) catch e { recovery_set.fail_reading(site, name, :folder, e) }
   Stored { name, set: recovery_set.load(folder) }
 }
 
-fn write_active(standby: io.Folder, name: Str) {
-  // All that it writes is this name, to ACTIVE, in one durable step, once the set's name is on
-  // disk.
-  claim before io.Folder.save(folder, path, contents, _, durable) {
-    folder.name == standby.name
-      and path == naming.active_file
-      and contents == "{name}\n".bytes
-      and durable
-      and any io.Folder.sync(synced, below) returned _ {
-        synced.name == standby.name and below == ""
-      }
-  }
-
-  claim if succeeds { io.Folder.save returned _ }
-  claim never uses files except [io.Folder.sync, io.Folder.save]
-
-  standby.sync()  // The run that named this set may have been killed before the name was on disk.
-  standby.save(naming.active_file, "{name}\n")
-}
-
-// Whoever last wrote ACTIVE may have stopped before it was on disk.
-pub fn sync_active(standby: io.Folder) {
-  claim if succeeds {
-    was_path_synced(standby, naming.active_file) and was_path_synced(standby, "")
-  }
-
-  claim never uses files except [io.Folder.sync]
-
-  standby.sync(naming.active_file)
-  standby.sync()
-}
-
-pub spec fn was_path_synced(standby: io.Folder, path: Str) -> Bool {
-  any io.Folder.sync(folder, synced) returned _ { folder.name == standby.name and synced == path }
+pub spec fn was_path_synced(site: io.Folder, path: Str) -> Bool {
+  any io.Folder.sync(folder, synced) returned _ { folder.name == site.name and synced == path }
 }
