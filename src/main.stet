@@ -9,6 +9,7 @@ import ./listing
 import ./naming { SetName, set_name }
 import ./picker { ExportSet, Histories, Pick }
 import ./pruning
+import ./staging
 import ./standby { Stored }
 import ./wording
 
@@ -17,8 +18,8 @@ claim never uses files except [
   files.read,
   io.Folder.open_to_edit,
   io.Folder.lock,
-  standby.stage,
-  standby.activate_stored,
+  staging.stage,
+  staging.activate_stored,
   active_file.sync,
   pruning.free_leftovers,
   pruning.mark_as_used,
@@ -26,7 +27,7 @@ claim never uses files except [
 ]
 
 // What's staged is the one choice that was made, from the exports that were found, and then shown.
-claim before standby.stage(_, source, set, _) {
+claim before staging.stage(_, source, set, _) {
   picker.pick.calls.size == 1 and any picker.pick(histories) returned picked {
     picked.outcome is :chosen(chosen)
       and identical(chosen, set)
@@ -48,19 +49,19 @@ spec fn was_shown(picked: Pick) -> Bool {
 }
 
 // No export that's dated more than 24 hours ahead is ever staged.
-claim before standby.stage(_, _, set, _) {
+claim before staging.stage(_, _, set, _) {
   last Clock.now returned now and every _, export in set { export.exported_at <= now + 24h }
 }
 
 // Only the stage command stages, and it allows an older set only if its command line does.
-claim before standby.stage(_, _, _, allow_older) {
+claim before staging.stage(_, _, _, allow_older) {
   any cli.read<Command>(_) returned command {
     command is :stage(_, options) and options.allow_older == allow_older
   }
 }
 
 // There's no way around the checks in `stage`, and it gets the command line's folders.
-claim never uses standby.stage except [stage]
+claim never uses staging.stage except [stage]
 
 claim before stage(exports_path, options) {
   any cli.read<Command>(_) returned command {
@@ -71,7 +72,7 @@ claim before stage(exports_path, options) {
 }
 
 // The same goes for `activate` and `prune`, which get the command line's options too.
-claim never uses standby.activate_stored except [activate]
+claim never uses staging.activate_stored except [activate]
 claim never uses pruning.remove except [prune]
 claim never uses pruning.free_leftovers except [prune]
 claim never uses pruning.mark_as_used except [prune]
@@ -191,7 +192,7 @@ fn stage(exports_path: Path, options: StageOptions) {
   claim before io.Folder.open_to_read(opened) { opened == exports_path }
   claim before inbox.scan(_, _) { io.Folder.lock returned _ }
   claim before Clock.now() { io.Folder.lock returned _ }
-  claim before standby.stage(target, source, _, _) {
+  claim before staging.stage(target, source, _, _) {
     (any io.Folder.open_to_edit(_) returned opened { opened.name == target.name })
       and (any io.Folder.open_to_read(_) returned opened { opened.name == source.name })
       and any io.Folder.lock(locked, _, shared) returned _ {
@@ -200,7 +201,7 @@ fn stage(exports_path: Path, options: StageOptions) {
   }
 
   // It only succeeds if the set was staged.
-  claim if succeeds { standby.stage returned _ }
+  claim if succeeds { staging.stage returned _ }
 
   standby_path = options.to.path()
   if io.is_within(standby_path, exports_path) or io.is_within(exports_path, standby_path) {
@@ -215,7 +216,7 @@ fn stage(exports_path: Path, options: StageOptions) {
 
   exports = io.Folder.open_to_read(exports_path)
   choice = choose_and_preview(exports)
-  staged = standby.stage(site, exports, choice.set, options.allow_older)
+  staged = staging.stage(site, exports, choice.set, options.allow_older)
   how = if staged.was_copied {
     "was copied and verified"
   } else {
@@ -295,21 +296,21 @@ fn show(heading: Str, site: io.Folder, name: SetName) -> Stored {
 fn activate(standby_path: Path, options: ActivateOptions) {
   // The set that was asked for is judged by its own manifests, which are read under the lock.
   claim before standby.load(site, _) { was_locked(site, standby_path) }
-  claim before standby.activate_stored(site, stored, allow_older) {
+  claim before staging.activate_stored(site, stored, allow_older) {
     was_locked(site, standby_path)
       and stored.name == options.set
       and standby.was_loaded(site, stored)
       and allow_older == options.allow_older
   }
 
-  claim if succeeds { standby.activate_stored returned _ }
+  claim if succeeds { staging.activate_stored returned _ }
   claim never uses Clock.now
 
   site = io.Folder.open_to_edit(standby_path)
   _lock = site.lock()
 
   if standby.is_gone(site, options.set) { fail standby.NoSuchSet { name: options.set } }
-  standby.activate_stored(site, show("Stored set:", site, options.set), options.allow_older)
+  staging.activate_stored(site, show("Stored set:", site, options.set), options.allow_older)
   io.write_stdout("\n{options.set} was verified, and is active.\n")
 }
 
