@@ -175,7 +175,8 @@ fn find_flaw(site: io.Folder, number: Size) -> Flaw? {
 
   _ = standby.load_verified(site, set_name(number)) catch e {
     return match e {
-      recovery_set.Damage(_) | recovery_set.BadCopy(_) => :damaged("{e}")
+      recovery_set.Damage(_) => :damaged("{e}")
+      recovery_set.OtherExports(_) => :damaged("{e}")  // Its set.json changed during the check.
       io.Error(cause) => :unreadable(cause)
     }
   }

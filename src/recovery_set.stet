@@ -19,41 +19,61 @@ data Member { export: Text, manifest_sha256: Text }
 
 Contents is Json { is_saved = true }
 
+// What's wrong with a set's own files.
 pub type Damage =
-  | wrong_checksum(path: Text)
+  | wrong_checksum(Mismatch)
   | malformed(path: Text)
-  | other_exports(path: Text)
   | unlisted_system(path: Text, system: Text)
   | added(path: Text)
-  | miscopied(original: Text)
   | missing_or_replaced(cause: io.Error)
   | impossible_name(cause: io.Error)
+
+pub data Mismatch {
+  path: Text,      // The copy, as a message names it.
+  original: Text,  // Its original's path in the exports folder.
+  expected: Text,  // The checksum that both should have.
+}
 
 pub Damage is Shown {
   fn text(self) -> LogLine {
     match self {
-      :wrong_checksum(path) => "{path} doesn't match its checksum"
+      :wrong_checksum(mismatch) => "{mismatch.path} doesn't match its checksum"
       :malformed(path) => "{path} is damaged"
-      :other_exports(path) => "{path} doesn't match the exports"
       :unlisted_system(path, system) => "{path} leaves out {system}"
       :added(path) => "{path} was added to the set"
-      :miscopied(original) => "{original} is good, but its copy at the standby site is bad"
       :missing_or_replaced(cause) | :impossible_name(cause) => "{cause}"
     }
   }
 }
 
-// A copy that doesn't have the checksum that its system gave the original.
-pub type BadCopy { full_name: Text, original: Text, checksum: Text }
+fn wrong_checksum(folder: io.Folder, path: Str, expected: Str) -> Damage {
+  :wrong_checksum(Mismatch { path: folder.name_of(path), original: original_of(path), expected })
+}
 
-pub BadCopy is Shown {
-  fn text(self) -> LogLine { "{Damage.wrong_checksum(@full_name)}" }
+// The set may be a good one, but its set.json doesn't list the exports that were asked for.
+pub data OtherExports { path: Text }
+
+pub OtherExports is Shown {
+  fn text(self) -> LogLine { "{@path} doesn't match the exports" }
+}
+
+// Why a new copy has the wrong checksum. Either way, it's the original that's named.
+pub type Blame = original(path: Text) | standby_site(path: Text)
+
+pub Blame is Shown {
+  fn text(self) -> LogLine {
+    match self {
+      :original(path) => "{path} doesn't match its checksum"
+      :standby_site(path) => "{path} is good, but its copy at the standby site is bad"
+    }
+  }
 }
 
 // Reads the original, to tell an export that has to be sent again from a fault at the standby site.
-pub fn BadCopy.find_cause(self, inbox: io.Folder) -> Damage {
-  name = inbox.name_of(@original)
-  if checksum_of(inbox, @original) == @checksum { :miscopied(name) } else { :wrong_checksum(name) }
+pub fn blame(inbox: io.Folder, mismatch: Mismatch) -> Blame {
+  path = inbox.name_of(mismatch.original)
+  is_original_good = checksum_of(inbox, mismatch.original) == mismatch.expected
+  if is_original_good { :standby_site(path) } else { :original(path) }
 }
 
 pub type UnexpectedGroup { path: Text }
@@ -216,16 +236,14 @@ pub fn verify(folder: io.Folder, set: ExportSet) {
   claim never uses files except [files.read]
 
   if read_contents(folder) != contents_of(set) {
-    fail Damage.other_exports(folder.name_of(contents_file))
+    fail OtherExports { path: folder.name_of(contents_file) }
   }
 
   for system, export in set {
     for file, checksum in export.files {
       path = path_of_copy(system, export.name, file)
       computed = checksum_of(folder, path) catch e { fail_reading(folder, path, :file, e) }
-      if computed != checksum {
-        fail BadCopy { full_name: folder.name_of(path), original: original_of(path), checksum }
-      }
+      if computed != checksum { fail wrong_checksum(folder, path, checksum) }
     }
   }
 
@@ -398,7 +416,7 @@ pub fn load(folder: io.Folder) -> ExportSet {
     }
 
     if codec.hex(sha256.sha256(source)) != member.manifest_sha256 {
-      fail Damage.wrong_checksum(folder.name_of(path))
+      fail wrong_checksum(folder, path, member.manifest_sha256)
     }
 
     set[system] = manifest.parse(member.export, source) catch manifest.Invalid(_) {

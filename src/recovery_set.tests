@@ -33,23 +33,25 @@ test "any file that's changed or missing is found" {
   folder = copy_out(set)
   path = "exports/{each("branch", "staffing")}/1/{each("data/rows.csv", "manifest.json")}"
   folder.save(path, folder.read_text(path) + " ")
-  expect verify(folder, set) fails BadCopy { .. }
+  expect verify(folder, set) fails Damage.wrong_checksum(_)
   folder.remove(path)
   expect verify(folder, set) fails Damage.missing_or_replaced(io.Error { reason: :missing, .. })
 }
 
 test "a set that has more exports than were asked for doesn't verify" {
   set = receive_two()
-  expect verify(
-    copy_out(set),
-    set.filter((name, _) => name == "branch"),
-  ) fails Damage.other_exports(_)
+  just_branch = set.filter((name, _) => name == "branch")
+  expect verify(copy_out(set), just_branch) fails OtherExports { .. }
 }
 
 test "a set with a damaged manifest or list doesn't load" {
   folder = copy_out(receive_two())
   folder.save("exports/branch/1/manifest.json", io.read("in/staffing/1/manifest.json"))
-  expect load(folder) fails Damage.wrong_checksum("out/exports/branch/1/manifest.json")
+  expect load(folder) fails Damage.wrong_checksum(Mismatch {
+    path: "out/exports/branch/1/manifest.json",
+    ..,
+  })
+
   folder.save("set.json", each("", `{"systems":{}}`))
   expect load(folder) fails Damage.malformed("out/set.json")
 }

@@ -87,9 +87,7 @@ fn is_intact_copy(site: io.Folder, name: Str, set: ExportSet) -> Bool {
   claim if result { was_verified(site, name, set) }
 
   standby.verify(site, name, set) catch e {
-    if e is not recovery_set.Damage(:other_exports(_)) {
-      Log.line("standby: not reusing {name}: {e}")
-    }
+    if e is not recovery_set.OtherExports(_) { Log.line("standby: not reusing {name}: {e}") }
 
     return false
   }
@@ -135,7 +133,10 @@ fn add_set(site: io.Folder, inbox: io.Folder, set: ExportSet, name: Str) {
     standby.verify(site, draft, set)
   } catch e {
     discard_draft(site)
-    if e is recovery_set.BadCopy(bad) { fail bad.find_cause(inbox) }
+    if e is recovery_set.Damage(:wrong_checksum(mismatch)) {
+      fail recovery_set.blame(inbox, mismatch)
+    }
+
     fail e
   }
 
