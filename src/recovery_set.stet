@@ -5,14 +5,14 @@ import file_details
 import io
 import json { Json }
 import sha256 { Sha256 }
-import system { FileKind }
 import ./exports { Export }
 import ./manifest
 import ./permissions { Permissions }
 import ./picker { ExportSet, is_consistent }
+import ./reading
 
-const contents_file = "set.json"
-const copies_folder = "exports"
+pub const contents_file = "set.json"
+pub const copies_folder = "exports"
 
 data Contents { systems: Map<Text, Member> }
 data Member { export: Text, manifest_sha256: Text }
@@ -26,7 +26,6 @@ pub type Damage =
   | unlisted_system(path: Text, system: Text)
   | added(path: Text)
   | missing_or_replaced(cause: io.Error)
-  | impossible_name(cause: io.Error)
 
 pub data Mismatch {
   path: Text,      // The copy, as a message names it.
@@ -41,7 +40,7 @@ pub Damage is Shown {
       :malformed(path) => "{path} is damaged"
       :unlisted_system(path, system) => "{path} leaves out {system}"
       :added(path) => "{path} was added to the set"
-      :missing_or_replaced(cause) | :impossible_name(cause) => "{cause}"
+      :missing_or_replaced(cause) => "{cause}"
     }
   }
 }
@@ -98,14 +97,14 @@ fn contents_of(set: ExportSet) -> Contents {
   Contents { systems }
 }
 
-fn path_of_copy(system: Str, export_name: Str, file: Str) -> Text {
+pub fn path_of_copy(system: Str, export_name: Str, file: Str) -> Text {
   "{copies_folder}/{system}/{export_name}/{file}"
 }
 
 // Turns a path in a set into one in the exports folder, where "" is that folder itself.
 fn original_of(path: Str) -> Str { path.cut('/').1 else "" }
 
-fn path_in(parent: Str, name: Str) -> Text { "{parent}/{name}" }
+pub fn path_in(parent: Str, name: Str) -> Text { "{parent}/{name}" }
 
 // Fills the new folder `target`. Everything in it is on the disk when this returns.
 pub fn copy_into(target: io.Folder, inbox: io.Folder, set: ExportSet) {
@@ -242,7 +241,7 @@ pub fn verify(folder: io.Folder, set: ExportSet) {
   for system, export in set {
     for file, checksum in export.files {
       path = path_of_copy(system, export.name, file)
-      computed = checksum_of(folder, path) catch e { fail_reading(folder, path, :file, e) }
+      computed = reading.checksum_of_copy(folder, path)
       if computed != checksum { fail wrong_checksum(folder, path, checksum) }
     }
   }
@@ -342,24 +341,7 @@ spec fn was_file(folder: io.Folder, path: Text) -> Bool {
   }
 }
 
-// Fails with damage if there's really no `expected` at `path`, and otherwise with `cause`. The
-// error alone can mislead, since a disk that has gone away gives the same one as a socket.
-pub fn fail_reading(folder: io.Folder, path: Str, expected: FileKind, cause: io.Error) -> never {
-  claim if fails Damage(_) {
-    cause.reason is :missing | :link | :is_folder | :not_folder | :not_file
-      and io.Folder.stat(_, path) called
-      and every io.Folder.stat(_, _) returned found { found?.kind != expected }
-  }
-
-  if cause.reason is :missing | :link | :is_folder | :not_folder | :not_file {
-    is_damage = (folder.stat(path)?.kind != expected) catch e { e.reason is :link }
-    if is_damage { fail Damage.missing_or_replaced(cause) }
-  }
-
-  fail cause
-}
-
-fn checksum_of(folder: io.Folder, path: Str) -> Text {
+pub fn checksum_of(folder: io.Folder, path: Str) -> Text {
   var hash = Sha256()
   folder.open(path).read_with(chunk => hash.add(chunk))
   codec.hex(hash.digest())
@@ -367,16 +349,14 @@ fn checksum_of(folder: io.Folder, path: Str) -> Text {
 
 // set.json has no checksum of its own, so it's checked against the systems' folders.
 fn read_contents(folder: io.Folder) -> Contents {
-  source = folder.read(contents_file) catch e { fail_reading(folder, contents_file, :file, e) }
+  source = reading.contents_source(folder)
   contents = json.decode<Contents>(source) catch json.Error(_) {
     fail Damage.malformed(folder.name_of(contents_file))
   }
 
   if contents.systems.is_empty() { fail Damage.malformed(folder.name_of(contents_file)) }
-  names = folder.list_names(copies_folder) catch e {
-    fail_reading(folder, copies_folder, :folder, e)
-  }
 
+  names = reading.list_copies(folder)
   for at, name in names {
     invariant every done in names[..at] {
       done.starts_with(".")
@@ -402,19 +382,14 @@ pub fn load(folder: io.Folder) -> ExportSet {
   claim if succeeds { has_each_stored_system(result, folder) }
   claim if succeeds { is_consistent(result) }
 
+  // A file that was read in any other way wouldn't count as damage if it were missing.
+  claim never uses io.Folder.read except [reading.contents_source, reading.manifest_source]
+
   contents = read_contents(folder)
   var set = Map<Text, Export>()
   for system, member in contents.systems {
     path = path_of_copy(system, member.export, manifest.file_name)
-    source = folder.read(path) catch e {
-      // A name such as ".." is refused as invalid, but so is a good one by some faults.
-      if e.reason is :invalid and not has_export(folder, system, member.export) {
-        fail Damage.impossible_name(e)
-      }
-
-      fail_reading(folder, path, :file, e)
-    }
-
+    source = reading.manifest_source(folder, system, member.export)
     if codec.hex(sha256.sha256(source)) != member.manifest_sha256 {
       fail wrong_checksum(folder, path, member.manifest_sha256)
     }
@@ -434,9 +409,4 @@ pub fn load(folder: io.Folder) -> ExportSet {
   }
 
   set
-}
-
-fn has_export(folder: io.Folder, system: Str, export_name: Str) -> Bool {
-  folder.list_names(copies_folder).has(system)
-    and folder.list_names(path_in(copies_folder, system)).has(export_name)
 }

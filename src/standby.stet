@@ -2,6 +2,7 @@
 // until it's pruned.
 import io
 import ./picker { ExportSet }
+import ./reading
 import ./recovery_set
 
 pub data Stored { name: Text, set: ExportSet }
@@ -18,8 +19,7 @@ pub fn is_gone(site: io.Folder, name: Str) -> Bool {
 }
 
 pub fn load(site: io.Folder, name: Str) -> Stored {
-  folder = site.subfolder(name) catch e { recovery_set.fail_reading(site, name, :folder, e) }
-  Stored { name, set: recovery_set.load(folder) }
+  Stored { name, set: recovery_set.load(reading.open_set(site, name)) }
 }
 
 pub fn verify(site: io.Folder, name: Str, set: ExportSet) {
