@@ -1,21 +1,19 @@
 // One recovery set in the standby folder. It has a copy of each export in exports/SYSTEM/EXPORT,
 // and a list of them in set.json, so that one that goes missing is noticed.
 import codec
-import file_details
 import io
 import json { Json }
 import sha256 { Sha256 }
 import ./exports { Export }
 import ./manifest
-import ./permissions { Permissions }
 import ./picker { ExportSet, is_consistent }
 import ./reading
 
 pub const contents_file = "set.json"
 pub const copies_folder = "exports"
 
-data Contents { systems: Map<Text, Member> }
-data Member { export: Text, manifest_sha256: Text }
+pub data Contents { systems: Map<Text, Member> }
+pub data Member { export: Text, manifest_sha256: Text }
 
 Contents is Json { is_saved = true }
 
@@ -56,34 +54,7 @@ pub OtherExports is Shown {
   fn text(self) -> LogLine { "{@path} doesn't match the exports" }
 }
 
-// Why a new copy has the wrong checksum. Either way, it's the original that's named.
-pub type Blame = original(path: Text) | standby_site(path: Text)
-
-pub Blame is Shown {
-  fn text(self) -> LogLine {
-    match self {
-      :original(path) => "{path} doesn't match its checksum"
-      :standby_site(path) => "{path} is good, but its copy at the standby site is bad"
-    }
-  }
-}
-
-// Reads the original, to tell an export that has to be sent again from a fault at the standby site.
-pub fn blame(inbox: io.Folder, mismatch: Mismatch) -> Blame {
-  path = inbox.name_of(mismatch.original)
-  is_original_good = checksum_of(inbox, mismatch.original) == mismatch.expected
-  if is_original_good { :standby_site(path) } else { :original(path) }
-}
-
-pub type UnexpectedGroup { path: Text }
-
-pub UnexpectedGroup is Shown {
-  fn text(self) -> LogLine {
-    "{@path} didn't get its set's group, so it wouldn't be private"
-  }
-}
-
-fn contents_of(set: ExportSet) -> Contents {
+pub fn contents_of(set: ExportSet) -> Contents {
   claim every system, _ in result.systems { set.has(system) }
 
   var systems = Map<Text, Member>()
@@ -102,54 +73,12 @@ pub fn path_of_copy(system: Str, export_name: Str, file: Str) -> Text {
 }
 
 // Turns a path in a set into one in the exports folder, where "" is that folder itself.
-fn original_of(path: Str) -> Str { path.cut('/').1 else "" }
+pub fn original_of(path: Str) -> Str { path.cut('/').1 else "" }
 
 pub fn path_in(parent: Str, name: Str) -> Text { "{parent}/{name}" }
 
-// Fills the new folder `target`. Everything in it is on the disk when this returns.
-pub fn copy_into(target: io.Folder, inbox: io.Folder, set: ExportSet) {
-  claim if succeeds {
-    any io.Folder.sync_tree(folder, path) returned _ { folder.name == target.name and path == "" }
-  }
-
-  // Nothing is written outside `target`, or once syncing has begun.
-  claim before copy_file(_, folder, _, _) {
-    folder.name == target.name and io.Folder.sync_tree never called
-  }
-
-  claim before io.Folder.save(folder, _, _, _, _) {
-    folder.name == target.name and io.Folder.sync_tree never called
-  }
-
-  claim before io.Folder.make_folders(folder, _, _, _) {
-    folder.name == target.name and io.Folder.sync_tree never called
-  }
-
-  claim never uses files except [
-    files.read,
-    copy_file,
-    io.Folder.make_folders,
-    io.Folder.save,
-    io.Folder.sync_tree,
-  ]
-
-  // A mode has to be right from the start, so this takes the copies to get the new folder's group.
-  group = file_details.metadata_of(target).group
-  copies = copies_of(set)
-  for path in folders_of(copies) {
-    make_folder_like(permissions.of_folder(inbox, original_of(path)), target, path, group)
-  }
-
-  for path in copies {
-    copy_file(inbox.open(original_of(path)), target, path, group)
-  }
-
-  target.save(contents_file, "{json.pretty(json.encode(contents_of(set)))}\n", durable: false)
-  target.sync_tree()
-}
-
 // Returns the path of each of these exports' files in a set.
-fn copies_of(set: ExportSet) -> Set<Text> {
+pub fn copies_of(set: ExportSet) -> Set<Text> {
   claim every path in result { is_copy(path, set) }
   claim every system, export in set {
     every file, _ in export.files { result.has(path_of_copy(system, export.name, file)) }
@@ -164,7 +93,7 @@ fn copies_of(set: ExportSet) -> Set<Text> {
 }
 
 // Returns the folders that lead to these files, each before those that are inside it.
-fn folders_of(paths: Set<Text>) -> Set<Text> {
+pub fn folders_of(paths: Set<Text>) -> Set<Text> {
   claim every parent in result {
     any path in paths { leads_to(parent, path) }
   }
@@ -183,36 +112,6 @@ fn folders_of(paths: Set<Text>) -> Set<Text> {
   }
 
   folders
-}
-
-// A private folder stays private too, but its owner has to be able to fill it.
-fn make_folder_like(original: Permissions, target: io.Folder, path: Str, group: Int) {
-  mode = original.mode_of_copy(group)
-  target.make_folders(path, mode: mode | 0o700, durable: false)
-  made = file_details.metadata_in(target, path) else fail target.error(path, :missing)
-  if not original.allows(mode, made.group) { fail UnexpectedGroup { path: target.name_of(path) } }
-}
-
-fn copy_file(original: io.File, target: io.Folder, path: Str, group: Int) {
-  // It only writes to a file that it has just created in `target`.
-  claim before io.File.add(written, _) {
-    any io.Folder.create_new(folder, _, _, _, _) returned created {
-      folder.name == target.name and created.name == written.name
-    }
-  }
-
-  claim before io.Folder.create_new(folder, _, _, _, _) { folder.name == target.name }
-  claim never uses files except [files.read, io.Folder.create_new, io.File.add, io.File.close]
-
-  access = permissions.of(original)
-  mode = access.mode_of_copy(group)
-  duplicate = target.create_new(path, replacing: none, mode: mode)
-  if not access.allows(mode, file_details.metadata_of(duplicate).group) {
-    fail UnexpectedGroup { path: target.name_of(path) }
-  }
-
-  original.read_with(chunk => duplicate.add(chunk))
-  duplicate.close()
 }
 
 // Fails unless the folder holds every file of these exports, each with the checksum that its
@@ -321,7 +220,7 @@ spec fn belongs(folder: io.Folder, parent: Text, name: Text, set: ExportSet) -> 
     or ((name == "Thumbs.db" or name == "desktop.ini") and was_file(folder, path))
 }
 
-spec fn is_copy(path: Text, set: ExportSet) -> Bool {
+pub spec fn is_copy(path: Text, set: ExportSet) -> Bool {
   any system, export in set {
     any file, _ in export.files { path == path_of_copy(system, export.name, file) }
   }
@@ -331,7 +230,7 @@ spec fn leads_to_copy(parent: Text, set: ExportSet) -> Bool {
   any path: Text { is_copy(path, set) and leads_to(parent, path) }
 }
 
-spec fn leads_to(parent: Text, path: Text) -> Bool {
+pub spec fn leads_to(parent: Text, path: Text) -> Bool {
   path.bytes.get(parent.size) == '/' and path.bytes[..parent.size] == parent.bytes
 }
 

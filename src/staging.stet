@@ -2,6 +2,7 @@
 import io
 import ./active_file
 import ./comparison { refuse_setback, was_found_to_keep_up }
+import ./copying
 import ./naming { draft, set_name }
 import ./picker { ExportSet, is_consistent }
 import ./recovery_set
@@ -97,7 +98,7 @@ fn is_intact_copy(site: io.Folder, name: Str, set: ExportSet) -> Bool {
 
 fn add_set(site: io.Folder, inbox: io.Folder, set: ExportSet, name: Str) {
   // The draft gets its number only after it has been copied and synced, and then verified.
-  claim before standby.verify(_, _, _) { recovery_set.copy_into(_, _, set) returned _ }
+  claim before standby.verify(_, _, _) { copying.copy_into(_, _, set) returned _ }
   claim before io.Folder.rename_new(folder, from, to, durable, into) {
     folder.name == site.name
       and from == draft
@@ -116,26 +117,24 @@ fn add_set(site: io.Folder, inbox: io.Folder, set: ExportSet, name: Str) {
     (folder.name == site.name and made == draft) or is_subfolder(folder, site, draft)
   }
 
-  claim recovery_set.copy_into.calls.size <= 1
-  claim before recovery_set.copy_into(target, _, _) { is_subfolder(target, site, draft) }
+  claim copying.copy_into.calls.size <= 1
+  claim before copying.copy_into(target, _, _) { is_subfolder(target, site, draft) }
 
   claim never uses files except [
     files.read,
     io.Folder.make_folders,
     io.Folder.remove_tree,
     io.Folder.rename_new,
-    recovery_set.copy_into,
+    copying.copy_into,
   ]
 
   {
     site.make_folders(draft, durable: false)
-    recovery_set.copy_into(site.subfolder(draft), inbox, set)
+    copying.copy_into(site.subfolder(draft), inbox, set)
     standby.verify(site, draft, set)
   } catch e {
     discard_draft(site)
-    if e is recovery_set.Damage(:wrong_checksum(mismatch)) {
-      fail recovery_set.blame(inbox, mismatch)
-    }
+    if e is recovery_set.Damage(:wrong_checksum(mismatch)) { fail copying.blame(inbox, mismatch) }
 
     fail e
   }
