@@ -1,6 +1,7 @@
 import system { FakeDisk }
 import ./fixtures { export_files }
 import ./manifest
+import ./verification
 
 with Fs, Disk, FileInfo, FileControl = FakeDisk.new()
 
@@ -61,7 +62,7 @@ test "a copy that gets an unexpected group is only filled if that lets nobody in
     expect copy_into(target, io.Folder.open_to_read("in"), set) fails UnexpectedGroup { .. }
     expect Fs.files.get("out/{copied_rows}")?.size is none | some(0)
   } else {
-    recovery_set.verify(copy_out(set), set)
+    verification.verify(copy_out(set), set)
   }
 }
 

@@ -4,6 +4,7 @@ import ./active_file
 import ./naming { removal_name, set_name, set_number }
 import ./recovery_set
 import ./standby
+import ./verification
 
 pub type Keep = Int where it >= 1
 
@@ -176,7 +177,7 @@ fn find_flaw(site: io.Folder, number: Size) -> Flaw? {
   _ = standby.load_verified(site, set_name(number)) catch e {
     return match e {
       recovery_set.Damage(_) => :damaged("{e}")
-      recovery_set.OtherExports(_) => :damaged("{e}")  // Its set.json changed during the check.
+      verification.OtherExports(_) => :damaged("{e}")  // Its set.json changed during the check.
       io.Error(cause) => :unreadable(cause)
     }
   }

@@ -1,5 +1,5 @@
-// One recovery set in the standby folder. It has a copy of each export in exports/SYSTEM/EXPORT,
-// and a list of them in set.json, so that one that goes missing is noticed.
+// The layout of one recovery set, and loading it. It has a copy of each export in
+// exports/SYSTEM/EXPORT, and a list of them in set.json, so that one that goes missing is noticed.
 import codec
 import io
 import json { Json }
@@ -43,15 +43,8 @@ pub Damage is Shown {
   }
 }
 
-fn wrong_checksum(folder: io.Folder, path: Str, expected: Str) -> Damage {
+pub fn wrong_checksum(folder: io.Folder, path: Str, expected: Str) -> Damage {
   :wrong_checksum(Mismatch { path: folder.name_of(path), original: original_of(path), expected })
-}
-
-// The set may be a good one, but its set.json doesn't list the exports that were asked for.
-pub data OtherExports { path: Text }
-
-pub OtherExports is Shown {
-  fn text(self) -> LogLine { "{@path} doesn't match the exports" }
 }
 
 pub fn contents_of(set: ExportSet) -> Contents {
@@ -114,130 +107,14 @@ pub fn folders_of(paths: Set<Text>) -> Set<Text> {
   folders
 }
 
-// Fails unless the folder holds every file of these exports, each with the checksum that its
-// system gave it, and no other data. So this finds damage from before the copy as well as after.
-pub fn verify(folder: io.Folder, set: ExportSet) {
-  claim if succeeds {
-    every system, export in set {
-      every file, checksum in export.files {
-        any checksum_of(where_from, path) returned found {
-          where_from.name == folder.name
-            and path == path_of_copy(system, export.name, file)
-            and found == checksum
-        }
-      }
-    }
-  }
-
-  claim if succeeds { has_each_stored_system(set, folder) }
-  claim if succeeds { holds_nothing_else(folder, set) }
-  claim never uses files except [files.read]
-
-  if read_contents(folder) != contents_of(set) {
-    fail OtherExports { path: folder.name_of(contents_file) }
-  }
-
-  for system, export in set {
-    for file, checksum in export.files {
-      path = path_of_copy(system, export.name, file)
-      computed = reading.checksum_of_copy(folder, path)
-      if computed != checksum { fail wrong_checksum(folder, path, checksum) }
-    }
-  }
-
-  refuse_additions(folder, set)
-}
-
-// This only looks in the folders that staging made, so an added one doesn't have to be readable.
-fn refuse_additions(folder: io.Folder, set: ExportSet) {
-  claim if succeeds { holds_nothing_else(folder, set) }
-
-  copies = copies_of(set)
-  folders = folders_of(copies)
-  prove every parent: Text {
-    if leads_to_copy(parent, set) { folders.has(parent) }
-  }
-
-  for parent in folders {
-    invariant every done in folders { _rest.has(done) or has_no_addition(folder, done, set) }
-
-    names = folder.list_names(parent)
-    for at, name in names {
-      invariant every done in names[..at] { belongs(folder, parent, done, set) }
-
-      path = path_in(parent, name)
-      if not (copies.has(path) or folders.has(path) or is_harmless(folder, parent, name)) {
-        fail Damage.added(folder.name_of(path))
-      }
-    }
-  }
-}
-
-// Snapshots and file browsers leave these behind.
-fn is_harmless(folder: io.Folder, parent: Str, name: Str) -> Bool {
-  if name is not "Thumbs.db" | "desktop.ini" { return name.starts_with(".") }
-
-  // One that has just gone isn't an addition.
-  path = path_in(parent, name)
-  found = folder.stat(path) else fail folder.error(path, :missing)
-  found.kind == :file
-}
-
-spec fn has_each_stored_system(set: ExportSet, folder: io.Folder) -> Bool {
-  any io.Folder.list_names(listed, path) returned names {
-    listed.name == folder.name and path == copies_folder and every name in names {
-      name.starts_with(".") or set.has(name) or was_not_folder(folder, path_in(copies_folder, name))
-    }
-  }
-}
-
-spec fn was_not_folder(folder: io.Folder, path: Text) -> Bool {
-  any io.Folder.stat(looked_in, looked_at) returned stat {
-    looked_in.name == folder.name and looked_at == path and stat?.kind != :folder
-  }
-}
-
-// Anything that's added, at any depth, begins with a new name in a folder that leads to a copy.
-spec fn holds_nothing_else(folder: io.Folder, set: ExportSet) -> Bool {
-  every parent: Text {
-    if leads_to_copy(parent, set) { has_no_addition(folder, parent, set) }
-  }
-}
-
-spec fn has_no_addition(folder: io.Folder, parent: Text, set: ExportSet) -> Bool {
-  any io.Folder.list_names(listed, path) returned names {
-    listed.name == folder.name
-      and path == parent
-      and every name in names { belongs(folder, parent, name, set) }
-  }
-}
-
-spec fn belongs(folder: io.Folder, parent: Text, name: Text, set: ExportSet) -> Bool {
-  path = path_in(parent, name)
-  is_copy(path, set)
-    or leads_to_copy(path, set)
-    or name.starts_with(".")
-    or ((name == "Thumbs.db" or name == "desktop.ini") and was_file(folder, path))
-}
-
 pub spec fn is_copy(path: Text, set: ExportSet) -> Bool {
   any system, export in set {
     any file, _ in export.files { path == path_of_copy(system, export.name, file) }
   }
 }
 
-spec fn leads_to_copy(parent: Text, set: ExportSet) -> Bool {
-  any path: Text { is_copy(path, set) and leads_to(parent, path) }
-}
-
 pub spec fn leads_to(parent: Text, path: Text) -> Bool {
   path.bytes.get(parent.size) == '/' and path.bytes[..parent.size] == parent.bytes
-}
-
-spec fn was_file(folder: io.Folder, path: Text) -> Bool {
-  any io.Folder.stat(looked_in, looked_at) returned stat {
-    looked_in.name == folder.name and looked_at == path and stat?.kind == :file
-  }
 }
 
 pub fn checksum_of(folder: io.Folder, path: Str) -> Text {
@@ -247,7 +124,7 @@ pub fn checksum_of(folder: io.Folder, path: Str) -> Text {
 }
 
 // set.json has no checksum of its own, so it's checked against the systems' folders.
-fn read_contents(folder: io.Folder) -> Contents {
+pub fn read_contents(folder: io.Folder) -> Contents {
   source = reading.contents_source(folder)
   contents = json.decode<Contents>(source) catch json.Error(_) {
     fail Damage.malformed(folder.name_of(contents_file))
@@ -308,4 +185,18 @@ pub fn load(folder: io.Folder) -> ExportSet {
   }
 
   set
+}
+
+pub spec fn has_each_stored_system(set: ExportSet, folder: io.Folder) -> Bool {
+  any io.Folder.list_names(listed, path) returned names {
+    listed.name == folder.name and path == copies_folder and every name in names {
+      name.starts_with(".") or set.has(name) or was_not_folder(folder, path_in(copies_folder, name))
+    }
+  }
+}
+
+spec fn was_not_folder(folder: io.Folder, path: Text) -> Bool {
+  any io.Folder.stat(looked_in, looked_at) returned stat {
+    looked_in.name == folder.name and looked_at == path and stat?.kind != :folder
+  }
 }

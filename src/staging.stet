@@ -7,6 +7,7 @@ import ./naming { draft, set_name }
 import ./picker { ExportSet, is_consistent }
 import ./recovery_set
 import ./standby { Stored, is_subfolder, was_verified }
+import ./verification
 
 pub data Staged { name: Text, was_copied: Bool }
 
@@ -88,7 +89,7 @@ fn is_intact_copy(site: io.Folder, name: Str, set: ExportSet) -> Bool {
   claim if result { was_verified(site, name, set) }
 
   standby.verify(site, name, set) catch e {
-    if e is not recovery_set.OtherExports(_) { Log.line("standby: not reusing {name}: {e}") }
+    if e is not verification.OtherExports(_) { Log.line("standby: not reusing {name}: {e}") }
 
     return false
   }

@@ -4,6 +4,7 @@ import io
 import ./picker { ExportSet }
 import ./reading
 import ./recovery_set
+import ./verification
 
 pub data Stored { name: Text, set: ExportSet }
 
@@ -24,9 +25,9 @@ pub fn load(site: io.Folder, name: Str) -> Stored {
 
 pub fn verify(site: io.Folder, name: Str, set: ExportSet) {
   claim if succeeds { was_verified(site, name, set) }
-  claim before recovery_set.verify(checked, _) { is_subfolder(checked, site, name) }
+  claim before verification.verify(checked, _) { is_subfolder(checked, site, name) }
 
-  recovery_set.verify(site.subfolder(name), set)
+  verification.verify(site.subfolder(name), set)
 }
 
 // Fails unless the set is intact.
@@ -45,7 +46,7 @@ pub spec fn is_subfolder(folder: io.Folder, parent: io.Folder, name: Str) -> Boo
 }
 
 pub spec fn was_verified(site: io.Folder, name: Str, set: ExportSet) -> Bool {
-  any recovery_set.verify(folder, expected) returned _ {
+  any verification.verify(folder, expected) returned _ {
     identical(expected, set) and is_subfolder(folder, site, name)
   }
 }
