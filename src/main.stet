@@ -89,6 +89,9 @@ claim before prune(standby_path, options) {
   }
 }
 
+// There's no way around the steps that make a removal safe.
+claim never uses pruning.remove except [pruning.remove_sets]
+
 // The limits let any command edit its first operand, but only a standby folder is opened for that.
 claim before io.Folder.open_to_edit(edited) {
   any cli.read<Command>(_) returned command {
@@ -320,7 +323,6 @@ fn prune(standby_path: Path, options: PruneOptions) {
     not options.dry_run
       and was_locked(site, standby_path)
       and pruning.can_go(site, number, options.keep, options.damaged)
-      and any active_file.sync(synced) returned _ { synced.name == site.name }
   }
 
   // However sets are counted, the site is never left without an intact active set.
@@ -333,16 +335,6 @@ fn prune(standby_path: Path, options: PruneOptions) {
   // --damaged never costs a set that verified, and that would have been kept without it.
   claim before pruning.remove(site, number) {
     pruning.is_below_kept(site, number, options.keep) or pruning.never_verified(number)
-  }
-
-  // The highest number is still on record once its set is gone.
-  claim before pruning.remove(site, number) {
-    (any naming.highest_set_number(folder) returned highest {
-      folder.name == site.name and number < highest
-    })
-      or any pruning.mark_as_used(folder, marked) returned _ {
-        folder.name == site.name and marked == number
-      }
   }
 
   claim before pruning.mark_as_used(site, number) {
@@ -367,14 +359,7 @@ fn prune(standby_path: Path, options: PruneOptions) {
   if options.dry_run {
     for number in unneeded { io.write_stdout("{set_name(number)} would be removed.\n") }
   } else {
-    active_file.sync(site)  // Or a power cut could make it name a set that has been removed.
-    pruning.free_leftovers(site)
-    highest = naming.highest_set_number(site)
-    for number in unneeded {
-      if number >= highest { pruning.mark_as_used(site, number) }
-      pruning.remove(site, number)
-      io.write_stdout("{set_name(number)} was removed.\n")
-    }
+    pruning.remove_sets(site, unneeded, name => io.write_stdout("{name} was removed.\n"))
   }
 
   if unneeded.is_empty() { io.write_stdout("Nothing to remove.\n") }

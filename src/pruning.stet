@@ -185,8 +185,38 @@ fn find_flaw(site: io.Folder, number: Size) -> Flaw? {
   none
 }
 
+// Removes these sets, lowest first, and calls `on_removed` with each one's name. The order of the
+// steps makes it safe to stop at any point.
+pub fn remove_sets(site: io.Folder, numbers: [Size], on_removed: fn(Str) fails io.Error) {
+  claim before remove(folder, number) { folder.name == site.name and numbers.has(number) }
+
+  // A power cut can't make ACTIVE name a set that has been removed.
+  claim before remove(folder, _) {
+    any active_file.sync(synced) returned _ { synced.name == folder.name }
+  }
+
+  // The highest number is still on record once its set is gone.
+  claim before remove(folder, number) {
+    (any naming.highest_set_number(listed) returned highest {
+      listed.name == folder.name and number < highest
+    })
+      or any mark_as_used(marked_in, marked) returned _ {
+        marked_in.name == folder.name and marked == number
+      }
+  }
+
+  active_file.sync(site)
+  free_leftovers(site)  // One may have the name that a set is about to be given.
+  highest = naming.highest_set_number(site)
+  for number in numbers {
+    if number >= highest { mark_as_used(site, number) }
+    remove(site, number)
+    on_removed(set_name(number))
+  }
+}
+
 // A new set is numbered after the highest, so that one has to leave a mark before it's removed.
-pub fn mark_as_used(site: io.Folder, number: Size) {
+fn mark_as_used(site: io.Folder, number: Size) {
   claim if succeeds { was_marked(site, number) }
   claim before io.Folder.create_new(folder, path, _, _, _) {
     folder.name == site.name and path == naming.used_mark(number)
@@ -216,7 +246,7 @@ spec fn was_marked(site: io.Folder, number: Size) -> Bool {
       })
 }
 
-pub fn remove(site: io.Folder, number: Size) {
+fn remove(site: io.Folder, number: Size) {
   claim before io.Folder.rename_new(folder, from, to, _, into) {
     folder.name == site.name
       and from == set_name(number)
@@ -245,7 +275,7 @@ pub fn remove(site: io.Folder, number: Size) {
 }
 
 // Finishes the removals that were interrupted.
-pub fn free_leftovers(site: io.Folder) {
+fn free_leftovers(site: io.Folder) {
   claim before io.Folder.remove_tree(folder, path, _) {
     folder.name == site.name
       and (any number: Size { path == removal_name(number) })
