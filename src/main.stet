@@ -128,7 +128,7 @@ data ActivateOptions {
 
 data PruneOptions {
   keep: pruning.Keep,  // how many intact sets to keep, counting down from the active one
-  damaged: Bool,       // remove every damaged set too, but not one that just can't be read
+  with_damaged: Bool,  // remove every damaged set too, but not one that just can't be read
   dry_run: Bool,       // say which sets would be removed, and change nothing
 }
 
@@ -136,7 +136,7 @@ Command is cli.Cli
 StageOptions is cli.Cli { to as "--to STANDBY" }
 VerifyOptions is cli.Cli { set as "--set NAME" }
 ActivateOptions is cli.Cli { set as "--set NAME" }
-PruneOptions is cli.Cli { keep as "--keep N" }
+PruneOptions is cli.Cli { keep as "--keep N", with_damaged as "--damaged" }
 
 table Refusal       | message: LogLine {
   no_consistent_set | "the exports have no consistent set"
@@ -318,11 +318,11 @@ fn activate(standby_path: Path, options: ActivateOptions) {
 }
 
 fn prune(standby_path: Path, options: PruneOptions) {
-  claim before pruning.find_unneeded(site, _, _) { was_locked(site, standby_path) }
+  claim before pruning.plan(site, _, _) { was_locked(site, standby_path) }
   claim before pruning.remove(site, number) {
     not options.dry_run
       and was_locked(site, standby_path)
-      and pruning.can_go(site, number, options.keep, options.damaged)
+      and pruning.can_go(site, number, options.keep, options.with_damaged)
   }
 
   // However sets are counted, the site is never left without an intact active set.
@@ -340,7 +340,7 @@ fn prune(standby_path: Path, options: PruneOptions) {
   claim before pruning.mark_as_used(site, number) {
     not options.dry_run
       and was_locked(site, standby_path)
-      and pruning.can_go(site, number, options.keep, options.damaged)
+      and pruning.can_go(site, number, options.keep, options.with_damaged)
   }
 
   claim before pruning.free_leftovers(site) {
@@ -354,8 +354,8 @@ fn prune(standby_path: Path, options: PruneOptions) {
   site = io.Folder.open_to_edit(standby_path)
   _lock = site.lock()
 
-  pruning.Plan { unneeded, flaws } = pruning.find_unneeded(site, options.keep, options.damaged)
-  if options.damaged { report_flaws(flaws) }
+  pruning.Plan { unneeded, flaws } = pruning.plan(site, options.keep, options.with_damaged)
+  report_flaws(flaws)
   if options.dry_run {
     for number in unneeded { io.write_stdout("{set_name(number)} would be removed.\n") }
   } else {
@@ -363,9 +363,7 @@ fn prune(standby_path: Path, options: PruneOptions) {
   }
 
   if unneeded.is_empty() { io.write_stdout("Nothing to remove.\n") }
-  if options.damaged and flaws.any((_, flaw) => flaw is :unreadable(_)) {
-    fail Refusal.unchecked_sets
-  }
+  if flaws.any((_, flaw) => flaw is :unreadable(_)) { fail Refusal.unchecked_sets }
 }
 
 fn report_flaws(flaws: Map<Size, pruning.Flaw>) {

@@ -18,7 +18,7 @@ data Findings {
 
 pub data Plan {
   unneeded: List<Size>,    // The sets to remove, lowest first.
-  flaws: Map<Size, Flaw>,  // Sets below the last one that's kept aren't checked.
+  flaws: Map<Size, Flaw>,  // What --damaged has found. It's empty for plain `prune`.
 }
 
 pub type Failure =
@@ -34,8 +34,8 @@ pub Failure is Shown {
   }
 }
 
-// Finds the sets below the last one that's kept, and on request the damaged ones.
-pub fn find_unneeded(site: io.Folder, keep: Keep, with_damaged: Bool) -> Plan {
+// Plans to remove the sets below the last one that's kept, and on request the damaged ones.
+pub fn plan(site: io.Folder, keep: Keep, with_damaged: Bool) -> Plan {
   claim if succeeds {
     every number in result.unneeded { can_go(site, number, keep, with_damaged) }
   }
@@ -53,19 +53,101 @@ pub fn find_unneeded(site: io.Folder, keep: Keep, with_damaged: Bool) -> Plan {
   Findings { kept, flaws } = check_sets(site, keep, with_damaged)
   cutoff = if kept.size == keep { kept[keep - 1] } else { 0 }
   unneeded = naming.set_numbers(site)
-    .filter(number => number < cutoff or (with_damaged and flaws.get(number) is some(:damaged(_))))
-  prove every number in unneeded {
-    number < cutoff or (with_damaged and flaws.get(number) is some(:damaged(_)))
-  }
+    .filter(number => number < cutoff or flaws.get(number) is some(:damaged(_)))
 
+  // A set goes for one of two reasons, and the steps below take them in turn.
+  prove every number in unneeded { number < cutoff or flaws.get(number) is some(:damaged(_)) }
+
+  // An old set is below the last one that's kept, and so below them all.
   prove every higher in kept { cutoff <= higher }
   prove every number in unneeded {
     if number < cutoff { is_below_kept(site, number, keep) }
   }
 
+  // A damaged set has failed its only check.
   prove every number, _ in flaws { failed_its_check(site, number) and never_verified(number) }
+
+  // The active set is the first that's kept, so it's neither.
   prove was_active_and_intact(site, kept[0]) and not unneeded.has(kept[0])
+
   Plan { unneeded, flaws }
+}
+
+// No set is checked twice, so a disk that's failing can't make one count as both kept and damaged.
+fn check_sets(site: io.Folder, keep: Keep, with_damaged: Bool) -> Findings {
+  claim if succeeds {
+    result.kept.size <= keep and count_as_kept(site, result.kept)
+  }
+
+  claim if succeeds {
+    every number, _ in result.flaws {
+      failed_its_check(site, number) and never_verified(number) and not result.kept.has(number)
+    }
+  }
+
+  claim if succeeds {
+    every number, flaw in result.flaws {
+      if flaw is :damaged(_) { was_found_damaged(site, number) }
+    }
+  }
+
+  claim if succeeds { with_damaged or result.flaws.is_empty() }
+
+  active = intact_active_number(site)
+  var kept: List<Size> = [active], flaws = Map<Size, Flaw>()
+  numbers = naming.set_numbers(site)
+  for at, number in reverse numbers {
+    invariant kept.size <= keep and count_as_kept(site, kept) and kept[0] == active
+    invariant every standby.load_verified(_, name) returned _ {
+      set_number(name) is some(verified)
+        and not flaws.has(verified)
+        and (verified == active or every lower in numbers[..at] { lower < verified })
+    }
+
+    invariant every found, _ in flaws {
+      failed_its_check(site, found)
+        and not kept.has(found)
+        and every lower in numbers[..at] { lower < found }
+    }
+
+    counts_if_intact = kept.size < keep and number < kept[kept.size - 1]
+    goes_if_damaged = with_damaged and (counts_if_intact or number > active)
+    if not (counts_if_intact or goes_if_damaged) { continue }
+
+    match find_flaw(site, number) {
+      none => if counts_if_intact { kept.push(number) }
+      some(flaw) => if goes_if_damaged { flaws[number] = flaw }
+    }
+  }
+
+  Findings { kept, flaws }
+}
+
+// Fails unless there's an active set and it's intact.
+fn intact_active_number(site: io.Folder) -> Size {
+  name = active_file.read(site) else fail active_file.NoActiveSet {}
+  _ = standby.load_verified(site, name) catch e { fail Failure.active_not_intact(name, "{e}") }
+  set_number(name) else panic("a set's name has a number")
+}
+
+// Returns none if the set is intact.
+fn find_flaw(site: io.Folder, number: Size) -> Flaw? {
+  // A failure to read is never taken for damage.
+  claim if result is some(:damaged(_)) {
+    any standby.load_verified(folder, name) failed failure {
+      folder.name == site.name and name == set_name(number) and failure is not io.Error(_)
+    }
+  }
+
+  _ = standby.load_verified(site, set_name(number)) catch e {
+    return match e {
+      recovery_set.Damage(_) => :damaged("{e}")
+      verification.OtherExports(_) => :damaged("{e}")  // Its set.json changed during the check.
+      io.Error(cause) => :unreadable(cause)
+    }
+  }
+
+  none
 }
 
 pub spec fn can_go(site: io.Folder, number: Size, keep: Int, with_damaged: Bool) -> Bool {
@@ -111,78 +193,6 @@ pub spec fn was_active_and_intact(site: io.Folder, number: Size) -> Bool {
   standby.was_found_intact(site, set_name(number)) and any active_file.read(folder) returned name {
     folder.name == site.name and name == set_name(number)
   }
-}
-
-// No set is checked twice, so a disk that's failing can't make one count as both kept and damaged.
-fn check_sets(site: io.Folder, keep: Keep, checks_above_active: Bool) -> Findings {
-  claim if succeeds {
-    result.kept.size <= keep and count_as_kept(site, result.kept)
-  }
-
-  claim if succeeds {
-    every number, _ in result.flaws {
-      failed_its_check(site, number) and never_verified(number) and not result.kept.has(number)
-    }
-  }
-
-  claim if succeeds {
-    every number, flaw in result.flaws {
-      if flaw is :damaged(_) { was_found_damaged(site, number) }
-    }
-  }
-
-  active = intact_active_number(site)
-  var kept: List<Size> = [active], flaws = Map<Size, Flaw>()
-  numbers = naming.set_numbers(site)
-  for at, number in reverse numbers {
-    invariant kept.size <= keep and count_as_kept(site, kept) and kept[0] == active
-    invariant every standby.load_verified(_, name) returned _ {
-      set_number(name) is some(verified)
-        and not flaws.has(verified)
-        and (verified == active or every lower in numbers[..at] { lower < verified })
-    }
-
-    invariant every found, _ in flaws {
-      failed_its_check(site, found)
-        and not kept.has(found)
-        and every lower in numbers[..at] { lower < found }
-    }
-
-    if kept.size < keep and number < kept[kept.size - 1] {
-      if find_flaw(site, number) is some(flaw) { flaws[number] = flaw } else { kept.push(number) }
-    } else if checks_above_active and number > active and find_flaw(site, number) is some(flaw) {
-      flaws[number] = flaw
-    }
-  }
-
-  Findings { kept, flaws }
-}
-
-// Returns the active set's number.
-fn intact_active_number(site: io.Folder) -> Size {
-  name = active_file.read(site) else fail active_file.NoActiveSet {}
-  _ = standby.load_verified(site, name) catch e { fail Failure.active_not_intact(name, "{e}") }
-  set_number(name) else panic("a set's name has a number")
-}
-
-// Returns none if the set is intact.
-fn find_flaw(site: io.Folder, number: Size) -> Flaw? {
-  // A failure to read is never taken for damage.
-  claim if result is some(:damaged(_)) {
-    any standby.load_verified(folder, name) failed failure {
-      folder.name == site.name and name == set_name(number) and failure is not io.Error(_)
-    }
-  }
-
-  _ = standby.load_verified(site, set_name(number)) catch e {
-    return match e {
-      recovery_set.Damage(_) => :damaged("{e}")
-      verification.OtherExports(_) => :damaged("{e}")  // Its set.json changed during the check.
-      io.Error(cause) => :unreadable(cause)
-    }
-  }
-
-  none
 }
 
 // Removes these sets, lowest first, and calls `on_removed` with each one's name. The order of the
