@@ -1,5 +1,6 @@
 // Reads what a set has to hold. A read fails with Damage if that's really missing or of the wrong
-// kind, and otherwise with its own io.Error, since the set may be good.
+// kind, and otherwise with its own io.Error, since the set may be good. No failed read of a set
+// becomes Damage anywhere else.
 import io
 import system { FileKind }
 import ./manifest
